@@ -1,0 +1,24 @@
+# Notes
+
+## Open questions about the spec
+- **Whose updates are simulated?** Those of one router, the source. Updates from different routers
+  are never compared with each other, so one is enough to show the failure, and the others' routine
+  traffic would only blur the chart.
+- **What counts as proven endless?** A queue that grows for ever never repeats a state, so waiting
+  for a repeat would miss the worst storms. A run is called endless when it ends in a state that no
+  number of further ticks can drain. Its script must be over by then, so a time limit that would cut
+  off an event is refused.
+- **Do the two circular schemes age their updates?** No, since the spec gives aging only to plain
+  numbers. The real ARPANET did, but its three copies replaced each other before they could age.
+- **How big are the numbers?** Six bits, as on the ARPANET. The straight starting run lies outside
+  those 64 values, so that a flipped bit damages a number in the same way under all three schemes.
+
+## Rules that must always hold
+1. A circle that I'm shown is real. Its updates were in this run, and each beats the one before it,
+   as the first beats the last, under that scheme's comparison.
+2. If I'm told that a run is endless, its queues would never empty, however long I waited. Running
+   out of time is never enough.
+3. All three schemes face the same faults, at the same routers and ticks.
+4. A router never gives up its copy for one that doesn't beat it.
+5. Plain numbers never go round in a circle, and nor does the straight starting run.
+6. The queue sizes that I'm shown are the ones that the routers had.
