@@ -19,6 +19,6 @@
 2. If I'm told that a run is endless, its queues would never empty, however long I waited. Running
    out of time is never enough.
 3. All three schemes face the same faults, at the same routers and ticks.
-4. A router never gives up its copy for one that doesn't beat it.
+4. Unless it's damaged, rebooted or aged out, a router's copy gives way only to one that beats it.
 5. Plain numbers never go round in a circle, and nor does the straight starting run.
 6. The queue sizes that I'm shown are the ones that the routers had.
