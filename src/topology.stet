@@ -1,0 +1,81 @@
+// Which routers there are, and which pairs of them have a line between them.
+
+// A router's position in its topology's names.
+pub type RouterId = Size
+
+pub data Link { a: RouterId, b: RouterId }
+
+pub type Topology {
+  pub readonly names: List<Text> = [],
+  pub readonly links: List<Link> = [],
+  ids: Map<Text, RouterId> = Map(),
+  linked: Set<(RouterId, RouterId)> = Set(),  // with the lower id first
+}
+
+pub type Shape = arpanet | line(u32) | ring(u32) | star(u32) | mesh(u32) | grid(u32, u32)
+
+// The ARPANET of December 1970. By 1980 it had about five times as many routers.
+const arpanet_links = """
+  UCSB-SRI UCSB-UCLA SRI-UCLA SRI-STAN STAN-UCLA SRI-UTAH UCLA-RAND RAND-SDC SDC-UTAH UTAH-MIT
+  RAND-BBN MIT-BBN MIT-LINC LINC-CASE CASE-CARN CARN-HARV HARV-BBN
+  """
+
+pub fn Topology.new() -> Topology { Topology {} }
+
+// Except on the ARPANET, routers are named 1, 2, 3 and so on. A star's hub is 1, and a grid is
+// numbered row by row.
+pub fn Topology.of(shape: Shape) -> Topology {
+  var topology = Topology()
+  match shape {
+    :arpanet => for pair in arpanet_links.words() {
+      (a, some(b)) = pair.cut('-') else panic("each pair has a dash")
+      _ = topology.link(a, b)
+    }
+    :line(count) => topology.add_numbered(count, n => [n - 1])
+    :ring(count) => topology.add_numbered(count, n => if n == count { [n - 1, 1] } else { [n - 1] })
+    :star(count) => topology.add_numbered(count, _ => [1])
+    :mesh(count) => topology.add_numbered(count, n => List.filled_by(n - 1, i => i + 1))
+    :grid(width, height) => for row in 0..Int(height) {
+      for column in 0..Int(width) {
+        n = row * width + column + 1
+        _ = topology.add("{n}")
+        if row > 0 { _ = topology.link("{n - width}", "{n}") }
+        if column > 0 { _ = topology.link("{n - 1}", "{n}") }
+      }
+    }
+  }
+
+  topology
+}
+
+// Adds routers 1 to `count`, and links each after the first to the earlier ones that it's given.
+fn Topology.add_numbered(edit self, count: u32, earlier_neighbors: fn(Int) -> List<Int>) {
+  for n in 1..=Int(count) {
+    _ = @add("{n}")
+    if n == 1 { continue }
+    for neighbor in earlier_neighbors(n) { _ = @link("{neighbor}", "{n}") }
+  }
+}
+
+pub fn Topology.find(self, name: Str) -> RouterId? { @ids.get(name) }
+
+fn Topology.add(edit self, name: Str) -> RouterId {
+  if @find(name) is some(id) { return id }
+  id = @names.size
+  @ids[name] = id
+  @names.push(name)
+  id
+}
+
+// Adds a line, and any router that's new. Returns false, and changes nothing, if the two are the
+// same router or are linked already.
+pub fn Topology.link(edit self, one: Str, other: Str) -> Bool {
+  if one == other { return false }
+  a = @add(one)
+  b = @add(other)
+  pair = (min(a, b), max(a, b))
+  if @linked.has(pair) { return false }
+  @linked.add(pair)
+  @links.push(Link { a, b })
+  true
+}
