@@ -1,0 +1,169 @@
+// The simulated network: routers that follow the rules, the queues between them, and the faults
+// that can befall them. Nothing in it is random.
+import ./numbering { Bit, Number }
+import ./router { Role, Rules, Tick, Update }
+import ./topology { RouterId, Topology }
+
+pub type Action =
+  | send                       // the source has news
+  | flip(RouterId, List<Bit>)  // a router's copy is damaged, and it floods the result
+  | reboot(RouterId)
+  | reboot_all
+
+// How a router came by a copy.
+pub type Cause = held_at_start | issued | damaged | read_from(RouterId)
+
+pub data Sent { update: Update, tick: Tick, cause: Cause }
+
+// A router floods every copy that it takes, so `sent` is also the history of what it has held.
+pub type Router {
+  pub readonly sent: List<Sent>,
+  has_copy: Bool = true,
+  inputs: List<Size> = [],  // the channels that lead here
+}
+
+// One direction of a line. Every neighbor is sent the same updates, so a queue needs no copies of
+// them: it's the sender's `sent`, from `next` on.
+data Channel { from: RouterId, to: RouterId, next: Size }
+
+pub type Network {
+  pub readonly rules: Rules,
+  pub readonly routers: List<Router>,
+  pub readonly now: Tick = 0,
+  pub readonly missed_flips: List<(Tick, RouterId)> = [],  // where there was no copy to damage
+  channels: List<Channel>,  // a line's two directions are side by side
+  source: RouterId,
+  news: Size = 0,
+}
+
+pub fn Router.held(self) -> Update? {
+  if @has_copy { @sent.last()?.update } else { none }
+}
+
+fn Router.flood(edit self, entry: Sent) {
+  @sent.push(entry)
+  @has_copy = true
+}
+
+fn opposite(channel: Size) -> Size {
+  if channel % 2 == 0 { channel + 1 } else { channel - 1 }
+}
+
+// A quiet network, in which every router holds the source's update with this number.
+pub fn Network.new(rules: Rules, topology: Topology, source: RouterId, number: Number) -> Network {
+  first = Sent { update: Update { number, news: 0, issued_at: 0 }, tick: 0, cause: :held_at_start }
+  var routers = List.filled(topology.names.size, Router { sent: [first] })
+  var channels = List<Channel>()
+  for link in topology.links {
+    for (from, to) in [(link.a, link.b), (link.b, link.a)] {
+      routers[to].inputs.push(channels.size)
+      channels.push(Channel { from, to, next: 1 })
+    }
+  }
+
+  Network { rules, routers, channels, source }
+}
+
+// Runs one tick: first the actions, in order, then the timers, and then each router reads an
+// update.
+pub fn Network.tick(edit self, actions: [Action]) {
+  @now += 1
+  for action in actions { @apply(action) }
+  @run_timers()
+  for id in 0..@routers.size {
+    if @oldest_input(id) is some(channel) { @deliver(channel) }
+  }
+}
+
+fn Network.apply(edit self, action: Action) {
+  match action {
+    :send => @announce_news()
+    :flip(id, bits) => @damage(id, bits)
+    :reboot(id) => @reboot(id)
+    :reboot_all => for id in 0..@routers.size { @reboot(id) }
+  }
+}
+
+fn Network.announce_news(edit self) {
+  @news += 1
+  @issue()
+}
+
+fn Network.issue(edit self) {
+  update = @rules.issue(@routers[@source].held(), @news, @now) else return
+  @routers[@source].flood(Sent { update, tick: @now, cause: :issued })
+}
+
+fn Network.damage(edit self, id: RouterId, bits: [Bit]) {
+  var update = @routers[id].held() else {
+    @missed_flips.push((@now, id))
+    return
+  }
+
+  for bit in bits { update.number = numbering.flip(update.number, bit) }
+  @routers[id].flood(Sent { update, tick: @now, cause: :damaged })
+}
+
+// The router loses its copy, and all that's waiting on its lines in either direction. As the lines
+// come back up, each neighbor repeats the copy that it holds.
+fn Network.reboot(edit self, id: RouterId) {
+  @routers[id].has_copy = false
+  for input in @routers[id].inputs {
+    neighbor = @routers[@channels[input].from]
+    @channels[input].next = neighbor.sent.size - if neighbor.has_copy { 1 } else { 0 }
+    @channels[opposite(input)].next = @routers[id].sent.size
+  }
+
+  if id == @source { @announce_news() }
+}
+
+fn Network.run_timers(edit self) {
+  for id in 0..@routers.size {
+    if @routers[id].held() is some(update) and @rules.has_expired(update, @now) {
+      @routers[id].has_copy = false
+    }
+  }
+
+  if @rules.is_issue_due(@routers[@source].held(), @now) { @issue() }
+}
+
+// The channel whose next update was sent first, or on a tie, the one whose line was listed first.
+// What's sent in one tick can't be read before the next.
+fn Network.oldest_input(self, id: RouterId) -> Size? {
+  var oldest: Size? = none, sent_at = @now
+  for input in @routers[id].inputs {
+    channel = @channels[input]
+    if @routers[channel.from].sent.get(channel.next) is some(entry) and entry.tick < sent_at {
+      oldest = input
+      sent_at = entry.tick
+    }
+  }
+
+  oldest
+}
+
+// Has a router read the next update on one of its channels.
+fn Network.deliver(edit self, input: Size) {
+  Channel { from, to, next } = @channels[input]
+  arrival = @routers[from].sent[next].update
+  @channels[input].next += 1
+
+  role: Role = if to == @source { :source(@news) } else { :relay }
+  update = @rules.react(role, @routers[to].held(), arrival, @now) else return
+  cause: Cause = if update == arrival { :read_from(from) } else { :issued }
+  @routers[to].flood(Sent { update, tick: @now, cause })
+}
+
+fn Network.queue_size(self, channel: Channel) -> Int {
+  @routers[channel.from].sent.size - channel.next
+}
+
+// How many updates have been sent and not yet read, in the whole network.
+pub fn Network.waiting(self) -> Int { @channels.sum(channel => @queue_size(channel)) }
+
+// How many routers hold the source's latest news.
+pub fn Network.up_to_date(self) -> Int {
+  @routers.count(
+    each => each.held() is some(update) and update.news == @news and not update.is_flush
+  )
+}

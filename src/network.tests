@@ -1,0 +1,74 @@
+import ./numbering { Scheme }
+import ./topology { Shape }
+
+// The source is the first router.
+fn network_of(scheme: Scheme, shape: Shape, number: Number) -> Network {
+  Network(Rules { scheme, lifetime: 200 }, Topology.of(shape), 0, number)
+}
+
+fn Network.idle(edit self, ticks: Int) {
+  for _ in 0..ticks { @tick([]) }
+}
+
+fn Network.numbers(self) -> List<Int> { @routers.filter_map(each => each.held()?.number) }
+
+// Drops two bits from 44 and gets them back, so that the router floods 40, 8, 40 and 44.
+fn faults_of_1980(id: RouterId) -> List<Action> {
+  [:flip(id, [2]), :flip(id, [5]), :flip(id, [5]), :flip(id, [2])]
+}
+
+test "news moves one line in each tick" {
+  var network = network_of(each(Scheme.all), :line(3), 7)
+  network.tick([:send])
+  expect network.numbers() == [8, 7, 7] and network.waiting() == 1
+  network.tick([])
+  expect network.numbers() == [8, 8, 7] and network.waiting() == 2
+  network.tick([])
+  expect network.numbers() == [8, 8, 8] and network.waiting() == 1
+  network.tick([])
+  expect network.waiting() == 0 and network.up_to_date() == 3
+}
+
+test "the faults of 1980 swamp both circles, and not plain numbers" {
+  scheme = each(Scheme.all)
+  var network = network_of(scheme, :arpanet, 44)
+  network.tick(faults_of_1980(3))
+  network.idle(90)
+  expect if scheme is :plain { network.waiting() == 0 } else { network.waiting() > 100 }
+
+  network.tick([:reboot_all])
+  network.idle(30)
+  expect network.waiting() == 0 and network.up_to_date() == 13
+}
+
+test "a rebooted relay gets its copy back from its neighbors" {
+  var network = network_of(each(Scheme.all), :ring(4), 7)
+  network.tick([:reboot(2), :flip(2, [0])])
+  expect network.numbers() == [7, 7, 7, 7] and network.missed_flips == [(1, 2)]
+}
+
+test "a rebooted source's news is lost only on the circle" {
+  scheme = each(Scheme.all)
+  var network = network_of(scheme, :ring(5), 20)
+  network.tick([:reboot(0)])
+  network.idle(20)
+  expect network.up_to_date() == if scheme is :circle { 0 } else { 5 }
+}
+
+test "aging clears out a number that the source has fallen behind" {
+  var network = network_of(:plain, :line(3), 40)
+  network.tick([:flip(0, [5]), :send])
+  network.idle(198)
+  expect network.numbers() == [10, 40, 40]
+  network.idle(10)
+  expect network.numbers() == [11, 11, 11] and network.up_to_date() == 3
+}
+
+test "a number that's damaged to the top is flushed, and counting starts again" {
+  var network = network_of(:plain, :line(3), 31)
+  network.tick([:flip(2, [5])])
+  network.idle(20)
+  expect network.numbers() == [63, 63, 63] and network.up_to_date() == 0
+  network.idle(40)
+  expect network.numbers() == [0, 0, 0] and network.up_to_date() == 3
+}
