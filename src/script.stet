@@ -1,0 +1,119 @@
+// Reads a visitor's script: the network, and what happens to it when.
+import ./network { Action }
+import ./numbering { Bit, Number }
+import ./router { Lifetime, Tick }
+import ./topology { RouterId, Shape, Topology }
+
+pub data Event { tick: Tick, action: Action }
+
+pub data Script {
+  topology: Topology,
+  source: RouterId = 0,
+  number: Number = 0,  // of the update that every router holds at the start
+  lifetime: Lifetime = 200,
+  events: List<Event> = [],  // by tick, and within a tick as they were written
+}
+
+pub table Mistake | advice: Str {
+  unknown_word    | "a line begins with network, link, source, lifetime or at"
+  bad_network     | "a network is arpanet, line N, ring N, star N, mesh N or grid WIDTH HEIGHT"
+  bad_size        | "a size is a number from 1 to 4,294,967,295"
+  late_network    | "a script has one network line at most, before any link"
+  bad_link        | "write link ROUTER ROUTER"
+  bad_name        | "a router's name has only letters, digits, - and _, and isn't the word all"
+  needless_link   | "a link joins two different routers that aren't linked yet"
+  bad_source      | "write source ROUTER NUMBER, with a number from 0 to 63"
+  bad_lifetime    | "a lifetime is a number of ticks from 4 to 4,294,967,296"
+  bad_tick        | "a tick is a number from 1 to 4,294,967,296"
+  bad_event       | "after at TICK comes send, flip ROUTER BIT..., reboot ROUTER or reboot all"
+  bad_bit         | "the bits are numbered from 0 to 5, and are worth 1, 2, 4, 8, 16 and 32"
+  unknown_router  | "no network or link line above this one has that router"
+}
+
+pub type ScriptError = bad_line(line_number: Int, line: Text, mistake: Mistake) | no_network
+
+pub fn parse(text: Str) -> Script fails ScriptError {
+  var script = Script { topology: Topology() }
+  for index, line in text.lines() {
+    (statement, _) = line.cut('#')
+    script.add_statement(statement.words().list()) catch mistake {
+      fail ScriptError.bad_line(index + 1, line, mistake)
+    }
+  }
+
+  if script.topology.names.is_empty() { fail ScriptError.no_network }
+  script.events.sort_by(event => event.tick)
+  script
+}
+
+pub fn Script.last_tick(self) -> Tick { @events.last()?.tick else 0 }
+
+fn Script.add_statement(edit self, words: [Str]) {
+  match words {
+    [] => {}
+    ["network", ..] => {
+      if not @topology.names.is_empty() { fail Mistake.late_network }
+      @topology = Topology.of(parse_shape(words[1..]))
+    }
+    ["link", a, b] => {
+      if not is_name(a) or not is_name(b) { fail Mistake.bad_name }
+      if not @topology.link(a, b) { fail Mistake.needless_link }
+    }
+    ["link", ..] => fail Mistake.bad_link
+    ["source", name, number] => {
+      @source = @find_router(name)
+      @number = parse_between(number, 0, 63) else fail Mistake.bad_source
+    }
+    ["source", ..] => fail Mistake.bad_source
+    ["lifetime", ticks] =>
+      @lifetime = parse_between(ticks, 4, 1 << 32) else fail Mistake.bad_lifetime
+    ["lifetime", ..] => fail Mistake.bad_lifetime
+    ["at", when, ..] => {
+      tick = parse_between(when, 1, 1 << 32) else fail Mistake.bad_tick
+      @events.push(Event { tick, action: @parse_action(words[2..]) })
+    }
+    ["at"] => fail Mistake.bad_tick
+    else => fail Mistake.unknown_word
+  }
+}
+
+fn Script.parse_action(self, words: [Str]) -> Action {
+  match words {
+    ["send"] => :send
+    ["reboot", "all"] => :reboot_all
+    ["reboot", name] => :reboot(@find_router(name))
+    ["flip", name, _, ..] => :flip(@find_router(name), words[2..].map(word => parse_bit(word)))
+    else => fail Mistake.bad_event
+  }
+}
+
+fn Script.find_router(self, name: Str) -> RouterId {
+  @topology.find(name) else fail Mistake.unknown_router
+}
+
+fn parse_shape(words: [Str]) -> Shape {
+  match words {
+    ["arpanet"] => :arpanet
+    ["line", count] => :line(parse_size(count))
+    ["ring", count] => :ring(parse_size(count))
+    ["star", count] => :star(parse_size(count))
+    ["mesh", count] => :mesh(parse_size(count))
+    ["grid", width, height] => :grid(parse_size(width), parse_size(height))
+    else => fail Mistake.bad_network
+  }
+}
+
+fn parse_size(word: Str) -> u32 {
+  u32(parse_between(word, 1, u32.max_value()) else fail Mistake.bad_size)
+}
+
+fn parse_bit(word: Str) -> Bit { parse_between(word, 0, 5) else fail Mistake.bad_bit }
+
+fn parse_between(word: Str, low: Int, high: Int) -> Int? {
+  number = try word.to_int()
+  if low <= number <= high { number } else { none }
+}
+
+fn is_name(word: Str) -> Bool {
+  word != "all" and word.bytes.all(c => c.is_letter() or c.is_digit() or c is '-' | '_')
+}
