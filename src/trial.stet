@@ -1,0 +1,67 @@
+// Plays a script under each scheme, and judges how it went.
+import ./network { Action, Network }
+import ./numbering { Scheme }
+import ./router { Rules, Tick }
+import ./script { Script }
+
+const max_spans = 10
+
+pub type Verdict =
+  | drained(Tick)  // the first tick, from the script's last event on, that left every queue empty
+  | out_of_time    // which says nothing about what would have come next
+
+// The most updates that were waiting after any of these ticks.
+pub data Span { first: Tick, last: Tick, peak: Int }
+
+pub data Trial {
+  network: Network,  // as the run left it
+  spans: List<Span>,
+  verdict: Verdict,
+  up_to_date_since: Tick?,  // from when every router has had the latest news
+}
+
+pub type LimitTooEarly { pub last_event: Tick }
+
+// A round number that leaves some time after the script's last event.
+pub fn default_limit(script: Script) -> Tick {
+  min((script.last_tick() + 200).round_up(100), 1 << 32)
+}
+
+pub fn run_all(script: Script, limit: Tick) -> List<Trial> {
+  // An event that was cut off might have changed any verdict.
+  if script.last_tick() > limit { fail LimitTooEarly { last_event: script.last_tick() } }
+  Scheme.all.map(scheme => run(script, scheme, limit))
+}
+
+fn run(script: Script, scheme: Scheme, limit: Tick) -> Trial {
+  rules = Rules { scheme, lifetime: script.lifetime }
+  var network = Network(rules, script.topology, script.source, script.number)
+  var spans = List<Span>(), next_event: Size = 0
+  var drained_at: Tick? = none, up_to_date_since: Tick? = 0
+  for tick in 1..=limit {
+    var actions = List<Action>()
+    while script.events.get(next_event) is some(event) and event.tick == tick {
+      actions.push(event.action)
+      next_event += 1
+    }
+
+    network.tick(actions)
+    waiting = network.waiting()
+    record(edit spans, limit.ceil_div(max_spans), tick, waiting)
+    if drained_at is none and waiting == 0 and tick >= script.last_tick() { drained_at = tick }
+    is_up_to_date = network.up_to_date() == network.routers.size
+    up_to_date_since = if is_up_to_date { up_to_date_since else tick } else { none }
+  }
+
+  verdict: Verdict = if drained_at is some(tick) { :drained(tick) } else { :out_of_time }
+  Trial { network, spans, verdict, up_to_date_since }
+}
+
+fn record(edit spans: List<Span>, span_ticks: Int, tick: Tick, waiting: Int) {
+  if edit spans.last() is some(span) and tick < span.first + span_ticks {
+    span.last = tick
+    span.peak = max(span.peak, waiting)
+  } else {
+    spans.push(Span { first: tick, last: tick, peak: waiting })
+  }
+}
