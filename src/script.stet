@@ -10,7 +10,7 @@ pub data Script {
   topology: Topology,
   source: RouterId = 0,
   number: Number = 0,  // of the update that every router holds at the start
-  lifetime: Lifetime = 200,
+  lifetime: Lifetime = 160,
   events: List<Event> = [],  // by tick, and within a tick as they were written
 }
 
