@@ -1,6 +1,8 @@
 // The simulated network: routers that follow the rules, the queues between them, and the faults
 // that can befall them. Nothing in it is random.
-import ./numbering { Bit, Number }
+part lock, proofs/lock
+
+import ./numbering { Bit, Number, Scheme }
 import ./router { Role, Rules, Tick, Update }
 import ./topology { RouterId, Topology }
 
@@ -67,10 +69,14 @@ pub fn Network.new(rules: Rules, topology: Topology, source: RouterId, number: N
 // Runs one tick: first the actions, in order, then the timers, and then each router reads an
 // update.
 pub fn Network.tick(edit self, actions: [Action]) {
+  claim if actions.is_empty() { @keeps_locks_of(old self) }
+
   @now += 1
   for action in actions { @apply(action) }
   @run_timers()
   for id in 0..@routers.size {
+    invariant if actions.is_empty() { @keeps_locks_of(old self) }
+
     if @oldest_input(id) is some(channel) { @deliver(channel) }
   }
 }
@@ -118,7 +124,11 @@ fn Network.reboot(edit self, id: RouterId) {
 }
 
 fn Network.run_timers(edit self) {
+  claim @keeps_locks_of(old self)
+
   for id in 0..@routers.size {
+    invariant @rules == old @rules and if @rules.scheme is not :plain { identical(self, old self) }
+
     if @routers[id].held() is some(update) and @rules.has_expired(update, @now) {
       @routers[id].has_copy = false
     }
@@ -144,17 +154,22 @@ fn Network.oldest_input(self, id: RouterId) -> Size? {
 
 // Has a router read the next update on one of its channels.
 fn Network.deliver(edit self, input: Size) {
+  claim @keeps_locks_of(old self)
+
   Channel { from, to, next } = @channels[input]
   arrival = @routers[from].sent[next].update
   @channels[input].next += 1
 
   role: Role = if to == @source { :source(@news) } else { :relay }
-  update = @rules.react(role, @routers[to].held(), arrival, @now) else return
-  cause: Cause = if update == arrival { :read_from(from) } else { :issued }
-  @routers[to].flood(Sent { update, tick: @now, cause })
+  if @rules.react(role, @routers[to].held(), arrival, @now) is some(update) {
+    cause: Cause = if update == arrival { :read_from(from) } else { :issued }
+    @routers[to].flood(Sent { update, tick: @now, cause })
+  }
+
+  prove @keeps_locks_of(old self) by { delivery_keeps_locks(old self, self, input) }
 }
 
-fn Network.queue_size(self, channel: Channel) -> Int {
+fn Network.queue_size(self, channel: Channel) -> Size {
   @routers[channel.from].sent.size - channel.next
 }
 

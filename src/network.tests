@@ -1,4 +1,3 @@
-import ./numbering { Scheme }
 import ./topology { Shape }
 
 // The source is the first router.
@@ -71,4 +70,42 @@ test "a number that's damaged to the top is flushed, and counting starts again" 
   expect network.numbers() == [63, 63, 63] and network.up_to_date() == 0
   network.idle(40)
   expect network.numbers() == [0, 0, 0] and network.up_to_date() == 3
+}
+
+test "three copies lock a line, if they lie on a circle" {
+  scheme = each(Scheme.all)
+  var network = network_of(scheme, :line(2), 44)
+  network.tick([:flip(0, [2, 5]), :flip(0, [5]), :flip(0, [2])])
+  for _ in 0..50 {
+    expect network.locks()
+      == if scheme is :plain { [] } else { [Lock { channel: 0, a: 0, b: 1, laps: 1 }] }
+    network.tick([])
+  }
+}
+
+test "the same three numbers in the wrong order lock nothing, and drain" {
+  var network = network_of(:circle, :line(2), 44)
+  network.tick([:flip(0, [2]), :flip(0, [5])])
+  while network.waiting() > 0 {
+    expect network.locks().is_empty()
+    network.tick([])
+  }
+}
+
+test "a long queue of good updates isn't a lock, if it spans less than half a lap" {
+  var network = network_of(:circle, :line(3), 50)
+  network.tick(List.filled<Action>(32, :send))
+  while network.waiting() > 0 {
+    expect network.locks().is_empty()
+    network.tick([])
+  }
+}
+
+test "a longer one is, since the echoes of the first then beat the last" {
+  var network = network_of(:circle, :line(3), 50)
+  network.tick(List.filled<Action>(each(34, 200), :send))
+  network.idle(5)
+  expect not network.locks().is_empty()
+  network.idle(1000)
+  expect network.waiting() > 0
 }
