@@ -42,6 +42,28 @@ test "a whole report, from a file or standard input" with scenarios {
   })
 }
 
+const storm_script = "link a b\nsource a 44\nat 1 flip b 2 5\nat 1 flip b 5\nat 1 flip b 2\n"
+
+test "an endless run shows its circle" with scenarios {
+  with_tool(() => {
+    expect run_command("run - -t 9", input: storm_script).stdout.contains("""
+      circle: ENDLESS, and proven so. Router a last went round this circle:
+          tick 7  #44 beats #40   4 ahead  101100, the original
+          tick 8  #8 beats #44   28 ahead  001000, damaged in b at tick 1
+          tick 9  #40 beats #8   32 ahead  101000, damaged in b at tick 1
+        The updates waiting between a and b run 1 whole lap ahead of those two routers.
+      """)
+  })
+}
+
+test "a run that only reaches its limit isn't called endless" with scenarios {
+  with_tool(() => {
+    output = run_command("run - -t 50", input: "network line 99\nat 1 send").stdout
+    expect output.count(": undecided. Time ran out with 2 updates waiting.") == 3
+    expect not output.lower_ascii().contains("endless")
+  })
+}
+
 test "a refresh that's under way at the end isn't taken for a storm" with scenarios {
   with_tool(() => {
     expect run_command("run - -t 80", input: "link a b").stdout.ends_with("""

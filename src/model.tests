@@ -57,6 +57,7 @@ data Model {
   case: Case,
   copies: List<Message?>,
   taken_at: List<Int>,
+  history: List<(Int, Int, Int)> = [],  // each router, tick and number that it took
   letters: List<Letter> = [],
   news: Int = 0,
   now: Int = 0,
@@ -76,6 +77,7 @@ fn Model.is_dead(self, message: Message) -> Bool {
 fn Model.hold(edit self, name: Int, message: Message) {
   @copies[name] = message
   @taken_at[name] = @now
+  @history.push((name, @now, message.number))
   for line, (a, b) in @case.links() {
     if name == a or name == b {
       @letters.push(Letter { message, from: name, to: a + b - name, line, sent: @now })
@@ -161,13 +163,17 @@ fn Model.tick(edit self) {
   for name in 0..5 { @read_one(name) }
 }
 
+fn Model.start(scheme: Str, case: Case) -> Model {
+  copies = List.filled<Message?>(5, Message { number: case.start, news: 0 })
+  Model { scheme, case, copies, taken_at: List.filled(5, 0) }
+}
+
 const limit = 40
 
 test "all three schemes' runs agree with the model" (case: Case) {
   trials = trial.run_all(script.parse(case.text()), limit)
   for index, scheme in ["circle", "lollipop", "plain"] {
-    copies = List.filled<Message?>(5, Message { number: case.start, news: 0 })
-    var model = Model { scheme, case, copies, taken_at: List.filled(5, 0) }, waiting = List<Int>()
+    var model = Model.start(scheme, case), waiting = List<Int>()
     for _ in 0..limit {
       model.tick()
       waiting.push(model.letters.size)
@@ -189,4 +195,47 @@ test "all three schemes' runs agree with the model" (case: Case) {
       actual.verdict is not :drained(_)
     }
   }
+}
+
+type EarlyLimit = Int where 12 <= it <= 30
+
+// Most cases have no storm, so this adds the makings of one.
+fn Case.with_storm(self, tick: When, name: Name) -> Case {
+  Case { ..self, faults: copy @faults.first_items(7) + [(tick, :three_copies(name))] }
+}
+
+test "a run that's called endless stays busy in the model, which took its circle's updates" (
+  calm: Case,
+  tick: When,
+  name: Name,
+  early_limit: EarlyLimit,
+) {
+  case = calm.with_storm(tick, name)
+  for run in trial.run_all(script.parse(case.text()), early_limit) {
+    :endless(storm) = run.verdict else continue
+    var model = Model.start(run.network.rules.scheme.name, case)
+    for _ in 0..early_limit { model.tick() }
+
+    var earlier = Message { number: storm.circle[storm.circle.size - 1].update.number, news: 0 }
+    for entry in storm.circle {
+      later = Message { number: entry.update.number, news: 0 }
+      expect model.is_newer(later, earlier)
+      expect model.history.has((storm.router, entry.tick, later.number))
+      earlier = later
+    }
+
+    for _ in 0..60 {
+      model.tick()
+      expect not model.letters.is_empty()
+    }
+  }
+}
+
+test "given time, a run on a circle either drains or is proven endless" (
+  calm: Case,
+  tick: When,
+  name: Name,
+) {
+  trials = trial.run_all(script.parse(calm.with_storm(tick, name).text()), 300)
+  expect trials[0].verdict is not :out_of_time and trials[1].verdict is not :out_of_time
 }

@@ -182,3 +182,16 @@ pub fn Network.up_to_date(self) -> Int {
     each => each.held() is some(update) and update.news == @news and not update.is_flush
   )
 }
+
+// The router where an update was first issued or damaged, and that router's record of it.
+pub fn Network.origin_of(self, update: Update) -> (RouterId, Sent) {
+  var origins = List<(RouterId, Sent)>()
+  for id, each in @routers {
+    if each.sent.first_where(entry => entry.update == update and entry.cause is not :read_from(_))
+        is some(entry) {
+      origins.push((id, entry))
+    }
+  }
+
+  origins.min_by(((_, entry)) => entry.tick) else panic("every update began somewhere")
+}

@@ -1,6 +1,10 @@
 // Words the results for a visitor.
 import unicode
+import ./network { Network }
+import ./numbering
+import ./router { Update }
 import ./script { Script }
+import ./storm { Storm }
 import ./trial { Trial }
 
 const bar_cells = 14
@@ -51,9 +55,10 @@ fn outcome(script: Script, run: Trial) -> Text {
   waiting = network.waiting().with_noun("update", "updates")
   var lines: List<Text> = match run.verdict {
     :drained(tick) => ["drained. The queues were empty at tick {tick}."]
+    :endless(found) => storm_lines(script.topology.names, network, found)
     :out_of_time => [
       "undecided. Time ran out with {waiting} waiting.",
-      "That proves nothing: a longer run might drain.",
+      "That doesn't settle anything. Try a higher --ticks.",
     ]
   }
 
@@ -78,5 +83,38 @@ fn news_line(run: Trial) -> Text {
     some(tick) => "Every router has had the latest news since tick {tick}."
     none =>
       "The latest news is missing at {routers - run.network.up_to_date()} of {routers} routers."
+  }
+}
+
+fn storm_lines(names: [Text], network: Network, found: Storm) -> List<Text> {
+  var rows = List<List<Text>>(), replaced = found.circle[found.circle.size - 1].update
+  for entry in found.circle {
+    rows.push([
+      "tick {entry.tick}",
+      "#{entry.update.number} beats #{replaced.number}",
+      "{numbering.steps(replaced.number, entry.update.number)} ahead",
+      "{entry.update.number.to_radix(2, 6)}, {origin(names, network, entry.update)}",
+    ])
+
+    replaced = entry.update
+  }
+
+  (a, b) = (names[found.lock.a], names[found.lock.b])
+  laps = found.lock.laps.with_noun("whole lap", "whole laps")
+  ["ENDLESS, and proven so. Router {names[found.router]} last went round this circle:"]
+    + unicode.format_table(rows, [:left, :left, :right]).lines().map(row => "  {row}")
+    + [
+      "The updates waiting between {a} and {b} run {laps} ahead of those two routers.",
+      "Each one that they take is sent back again, so they can never catch up.",
+    ]
+}
+
+fn origin(names: [Text], network: Network, update: Update) -> Text {
+  (id, entry) = network.origin_of(update)
+  match entry.cause {
+    :held_at_start => "the original"
+    :issued => "issued by {names[id]} at tick {entry.tick}"
+    :damaged => "damaged in {names[id]} at tick {entry.tick}"
+    :read_from(_) => panic("an update doesn't begin by being read")
   }
 }

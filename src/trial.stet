@@ -3,12 +3,14 @@ import ./network { Action, Network }
 import ./numbering { Scheme }
 import ./router { Rules, Tick }
 import ./script { Script }
+import ./storm { Storm }
 
 const max_spans = 10
 
 pub type Verdict =
   | drained(Tick)  // the first tick, from the script's last event on, that left every queue empty
-  | out_of_time    // which says nothing about what would have come next
+  | endless(Storm)
+  | out_of_time  // which says nothing about what would have come next
 
 // The most updates that were waiting after any of these ticks.
 pub data Span { first: Tick, last: Tick, peak: Int }
@@ -20,6 +22,11 @@ pub data Trial {
   up_to_date_since: Tick?,  // from when every router has had the latest news
 }
 
+// A run is called endless only if it ended with a locked line, and the circle shown is a real one.
+pub spec fn Trial.is_honest(self) -> Bool {
+  if @verdict is :endless(found) { found.is_true_of(@network) } else { true }
+}
+
 pub type LimitTooEarly { pub last_event: Tick }
 
 // A round number that leaves some time after the script's last event.
@@ -28,12 +35,19 @@ pub fn default_limit(script: Script) -> Tick {
 }
 
 pub fn run_all(script: Script, limit: Tick) -> List<Trial> {
+  claim fails == (script.last_tick() > limit)
+  claim if succeeds {
+    result.size == 3 and every trial in result { trial.is_honest() }
+  }
+
   // An event that was cut off might have changed any verdict.
   if script.last_tick() > limit { fail LimitTooEarly { last_event: script.last_tick() } }
   Scheme.all.map(scheme => run(script, scheme, limit))
 }
 
 fn run(script: Script, scheme: Scheme, limit: Tick) -> Trial {
+  claim result.is_honest()
+
   rules = Rules { scheme, lifetime: script.lifetime }
   var network = Network(rules, script.topology, script.source, script.number)
   var spans = List<Span>(), next_event: Size = 0
@@ -53,8 +67,13 @@ fn run(script: Script, scheme: Scheme, limit: Tick) -> Trial {
     up_to_date_since = if is_up_to_date { up_to_date_since else tick } else { none }
   }
 
-  verdict: Verdict = if drained_at is some(tick) { :drained(tick) } else { :out_of_time }
+  verdict = judge(network, drained_at)
   Trial { network, spans, verdict, up_to_date_since }
+}
+
+fn judge(network: Network, drained_at: Tick?) -> Verdict {
+  if drained_at is some(tick) { return :drained(tick) }
+  if storm.find(network) is some(found) { :endless(found) } else { :out_of_time }
 }
 
 fn record(edit spans: List<Span>, span_ticks: Int, tick: Tick, waiting: Int) {
