@@ -2,27 +2,48 @@
 import cli
 import io
 import system
+import ./exhibits
 import ./report
 import ./script { ScriptError }
 import ./trial { LimitTooEarly }
 
 // The Update That Never Died: floods a network under three ways of numbering updates.
 type Command =
+  | list                                // list the exhibits
+  | play(exhibit: Text, Options)        // tell an exhibit's story, and run it
+  | show(exhibit: Text)                 // print an exhibit's script, as a start for your own
   | run(file: cli.FileOrDash, Options)  // run a script of your own, or standard input for -
 
 data Options {
-  ticks: Limit?,  // the time limit. By default, at least 200 ticks after the last event
+  ticks: Limit?,     // the time limit. By default, at least 200 ticks after the last event
+  also: List<Text>,  // add a line to the script, such as "at 50 reboot all"
 }
 
+type NoExhibit { name: Text }
 type Limit = Int where 1 <= it <= 1 << 32
 
 Command is cli.Cli
-Options is cli.Cli { ticks as "-t --ticks N" }
+Options is cli.Cli { ticks as "-t --ticks N", also as "-a --also LINE" }
 
 fn answer(command: Command) -> Text {
   match command {
-    :run(file, options) => results(io.reader_or_stdin(file.path()).read_all().utf8_lossy(), options)
+    :list => exhibits.list()
+    :play(name, options) => {
+      text = with_additions(exhibit(name), options)
+      "{text}\n{results(text, options)}"
+    }
+    :show(name) => exhibit(name)
+    :run(file, options) => {
+      text = io.reader_or_stdin(file.path()).read_all().utf8_lossy()
+      results(with_additions(text, options), options)
+    }
   }
+}
+
+fn exhibit(name: Str) -> Text { exhibits.find(name) else fail NoExhibit { name } }
+
+fn with_additions(text: Str, options: Options) -> Text {
+  (text.lines().map(line => Text(line)) + options.also).join("\n") + "\n"
 }
 
 fn results(text: Str, options: Options) -> Text {
@@ -38,6 +59,7 @@ fn main() -> u8 {
   output = answer(command) catch e {
     return refuse(match e {
       io.Error(reason) => "{reason}"
+      NoExhibit(missing) => "there's no exhibit called {missing.name}. Try floods list"
       ScriptError(:no_network) => "the script needs a network line or a link line"
       ScriptError(:bad_line(number, line, mistake)) =>
         "line {number} ({line.trim()}): {mistake.advice}"

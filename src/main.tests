@@ -82,9 +82,50 @@ test "a flip that finds no copy is reported" with scenarios {
   })
 }
 
+// The first word of each scheme's verdict, and whether its latest news reached every router.
+fn outcomes(arguments: Str) -> Text {
+  paragraphs = run_command(arguments).stdout.split_text("\n\n").list()
+  paragraphs.last_items(3)
+    .map(paragraph => {
+      verdict =
+        paragraph.words().get(1) else panic("a paragraph begins with a scheme and a verdict")
+      if paragraph.contains("news is missing") { "{verdict} stale" } else { "{verdict}" }
+    })
+    .join(" | ")
+}
+
+test "each exhibit goes as its story says" with scenarios {
+  with_tool(() => {
+    expect outcomes("play 1980") == "ENDLESS, | ENDLESS, | drained."
+    expect outcomes("play near-miss") == "drained. | drained. | drained."
+    expect outcomes("play off-and-on") == "drained. | drained. | drained."
+    expect outcomes("play amnesia") == "drained. stale | drained. | drained."
+    expect outcomes("play left-behind") == "drained. stale | drained. stale | drained."
+    expect outcomes("play last-number") == "drained. | drained. | drained."
+    expect outcomes("play last-number -t 40") == "drained. | drained. | drained. stale"
+    expect run_command("list").stdout.lines().size == 6
+  })
+}
+
+test "a visitor can try remedies on an exhibit" with scenarios {
+  with_tool(() => {
+    expect outcomes("play 1980 --also 'at 80 reboot HARV' -a 'at 160 reboot BBN'")
+      .starts_with("ENDLESS")
+    expect outcomes("play 1980 --also 'at 80 reboot all'") == "drained. | drained. | drained."
+  })
+}
+
+test "an exhibit's script can be run as one's own" with scenarios {
+  with_tool(() => {
+    text = run_command("show 1980").stdout
+    expect run_command("play 1980").stdout == "{text}\n{run_command("run -", input: text).stdout}"
+  })
+}
+
 test "mistakes are refused" with scenarios {
   with_tool(() => {
     expect run_command("run x") == refusal("\"x\": no such file or folder")
+    expect run_command("play x") == refusal("there's no exhibit called x. Try floods list")
     expect run_command("run -") == refusal("the script needs a network line or a link line")
     expect run_command("run -", input: "link a b\n at 0 send")
       == refusal("line 2 (at 0 send): a tick is a number from 1 to 4,294,967,296")
