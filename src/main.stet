@@ -3,8 +3,10 @@ import cli
 import io
 import system
 import ./exhibits
+import ./numbering { Scheme }
 import ./report
 import ./script { ScriptError }
+import ./timeline
 import ./trial { LimitTooEarly }
 
 // The Update That Never Died: floods a network under three ways of numbering updates.
@@ -17,13 +19,17 @@ type Command =
 data Options {
   ticks: Limit?,     // the time limit. By default, at least 200 ticks after the last event
   also: List<Text>,  // add a line to the script, such as "at 50 reboot all"
+  watch: Scheme?,    // show every number that every router takes under this scheme
 }
 
 type NoExhibit { name: Text }
 type Limit = Int where 1 <= it <= 1 << 32
 
 Command is cli.Cli
-Options is cli.Cli { ticks as "-t --ticks N", also as "-a --also LINE" }
+
+Options is cli.Cli {
+  ticks as "-t --ticks N", also as "-a --also LINE", watch as "-w --watch SCHEME"
+}
 
 fn answer(command: Command) -> Text {
   match command {
@@ -49,7 +55,10 @@ fn with_additions(text: Str, options: Options) -> Text {
 fn results(text: Str, options: Options) -> Text {
   parsed = script.parse(text)
   trials = trial.run_all(parsed, options.ticks else trial.default_limit(parsed))
-  report.compare(parsed, trials)
+  comparison = report.compare(parsed, trials)
+  watched =
+    trials.first_where(each => each.network.rules.scheme == options.watch) else return comparison
+  "{timeline.draw(parsed.topology.names, watched.network)}\n{comparison}"
 }
 
 fn refuse(message: Str) -> u8 { io.report(2, "floods: {system.unquoted_line(message)}") }

@@ -122,6 +122,24 @@ test "an exhibit's script can be run as one's own" with scenarios {
   })
 }
 
+test "watching shows each number that a router takes" with scenarios {
+  input = "link a b\nsource a 31\nat 2 flip b 0\nat 2 flip b 0 5\nlifetime 20"
+  with_tool(() => {
+    expect run_command("run - -t 10 --watch plain", input: input).stdout.starts_with("""
+      The numbers that each router took under plain (* damaged there, + issued there, x a flush)
+      tick     a        b
+         0    31       31
+         2     ·  *30 *63
+         4  +x63        ·
+         5     ·      x63
+         9    +0        ·
+        10     ·        0
+
+      All three schemes
+      """)
+  })
+}
+
 test "mistakes are refused" with scenarios {
   with_tool(() => {
     expect run_command("run x") == refusal("\"x\": no such file or folder")
