@@ -33,6 +33,7 @@ test "a whole report, from a file or standard input" with scenarios {
       Every router has had the latest news since tick 5.
 
     plain: drained. The queues were empty at tick 6.
+      The source refreshes its update every 80 ticks, so that it doesn't age out.
       Every router has had the latest news since tick 5.
 
     """
@@ -69,6 +70,7 @@ test "a refresh that's under way at the end isn't taken for a storm" with scenar
     expect run_command("run - -t 80", input: "link a b").stdout.ends_with("""
       plain: drained. The queues were empty at tick 1.
         The source's timer has sent more since, and the run ended with 1 update waiting.
+        The source refreshes its update every 80 ticks, so that it doesn't age out.
         Every router has had the latest news since the start.
 
       """)

@@ -66,6 +66,12 @@ fn outcome(script: Script, run: Trial) -> Text {
     lines.push("The source's timer has sent more since, and the run ended with {waiting} waiting.")
   }
 
+  if network.rules.scheme is :plain {
+    lines.push(
+      "The source refreshes its update every {script.lifetime / 2} ticks, so that it doesn't age out."
+    )
+  }
+
   lines.push(news_line(run))
   for (tick, id) in network.missed_flips {
     lines.push(
