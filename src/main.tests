@@ -77,6 +77,15 @@ test "a refresh that's under way at the end isn't taken for a storm" with scenar
   })
 }
 
+test "refreshes that pile up are neither drained nor endless" with scenarios {
+  with_tool(() => {
+    expect run_command("run -", input: "network mesh 9\nlifetime 8").stdout
+      .contains("plain: overloaded. The queues were last empty at tick 3, and ended with")
+    expect run_command("run -", input: "network mesh 9\nlifetime 24").stdout
+      .contains("plain: drained")
+  })
+}
+
 test "a flip that finds no copy is reported" with scenarios {
   with_tool(() => {
     output = run_command("run -", input: "link a b\nat 3 reboot b\nat 3 flip b 0").stdout

@@ -189,10 +189,11 @@ test "all three schemes' runs agree with the model" (case: Case) {
 
     last_fault = case.faults.map(fault => fault.0).max() else 1
     lull = waiting[last_fault - 1..].find(0)
-    expect if lull is some(later) {
-      actual.verdict == :drained(last_fault + later)
-    } else {
-      actual.verdict is not :drained(_)
+    last_empty = (waiting.find_last_where(size => size == 0) else -1) + 1
+    expect match lull {
+      none => actual.verdict is :endless(_) | :out_of_time
+      some(_) if limit - last_empty > case.life / 2 => actual.verdict == :overloaded(last_empty)
+      some(later) => actual.verdict == :drained(last_fault + later)
     }
   }
 }

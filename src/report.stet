@@ -55,6 +55,10 @@ fn outcome(script: Script, run: Trial) -> Text {
   waiting = network.waiting().with_noun("update", "updates")
   var lines: List<Text> = match run.verdict {
     :drained(tick) => ["drained. The queues were empty at tick {tick}."]
+    :overloaded(tick) => [
+      "overloaded. The queues were last empty at tick {tick}, and ended with {waiting} waiting.",
+      "That's no circle: the source sends again before the last flood is over. Try a longer lifetime.",
+    ]
     :endless(found) => storm_lines(script.topology.names, network, found)
     :out_of_time => [
       "undecided. Time ran out with {waiting} waiting.",
@@ -68,7 +72,7 @@ fn outcome(script: Script, run: Trial) -> Text {
 
   if network.rules.scheme is :plain {
     lines.push(
-      "The source refreshes its update every {script.lifetime / 2} ticks, so that it doesn't age out."
+      "The source refreshes its update every {network.rules.refresh_interval()} ticks, so that it doesn't age out."
     )
   }
 

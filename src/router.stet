@@ -33,11 +33,13 @@ pub fn Rules.has_expired(self, update: Update, now: Tick) -> Bool {
   @scheme is :plain and now - update.issued_at >= lifetime
 }
 
+pub fn Rules.refresh_interval(self) -> Tick { @lifetime / 2 }
+
 // Whether the source has to issue an update although it has no news: because it holds none, or so
 // that the one it holds never ages out.
 pub fn Rules.is_issue_due(self, held: Update?, now: Tick) -> Bool {
   update = held else return true
-  @scheme is :plain and now - update.issued_at >= @lifetime / 2
+  @scheme is :plain and now - update.issued_at >= @refresh_interval()
 }
 
 // The source's next update after `last`. If the numbers have run out, that's a flush, and then

@@ -9,6 +9,7 @@ const max_spans = 10
 
 pub type Verdict =
   | drained(Tick)  // the first tick, from the script's last event on, that left every queue empty
+  | overloaded(Tick)  // they drained, but refreshes have kept them busy since this tick
   | endless(Storm)
   | out_of_time  // which says nothing about what would have come next
 
@@ -51,7 +52,7 @@ fn run(script: Script, scheme: Scheme, limit: Tick) -> Trial {
   rules = Rules { scheme, lifetime: script.lifetime }
   var network = Network(rules, script.topology, script.source, script.number)
   var spans = List<Span>(), next_event: Size = 0
-  var drained_at: Tick? = none, up_to_date_since: Tick? = 0
+  var drained_at: Tick? = none, last_empty: Tick = 0, up_to_date_since: Tick? = 0
   for tick in 1..=limit {
     var actions = List<Action>()
     while script.events.get(next_event) is some(event) and event.tick == tick {
@@ -62,17 +63,23 @@ fn run(script: Script, scheme: Scheme, limit: Tick) -> Trial {
     network.tick(actions)
     waiting = network.waiting()
     record(edit spans, limit.ceil_div(max_spans), tick, waiting)
+    if waiting == 0 { last_empty = tick }
     if drained_at is none and waiting == 0 and tick >= script.last_tick() { drained_at = tick }
     is_up_to_date = network.up_to_date() == network.routers.size
     up_to_date_since = if is_up_to_date { up_to_date_since else tick } else { none }
   }
 
-  verdict = judge(network, drained_at)
+  verdict = judge(network, drained_at, last_empty)
   Trial { network, spans, verdict, up_to_date_since }
 }
 
-fn judge(network: Network, drained_at: Tick?) -> Verdict {
-  if drained_at is some(tick) { return :drained(tick) }
+fn judge(network: Network, drained_at: Tick?, last_empty: Tick) -> Verdict {
+  if drained_at is some(tick) {
+    // A run may happen to end during a refresh. It's only a backlog if that outlasts the next one.
+    has_backlog = network.now - last_empty > network.rules.refresh_interval()
+    return if has_backlog { :overloaded(last_empty) } else { :drained(tick) }
+  }
+
   if storm.find(network) is some(found) { :endless(found) } else { :out_of_time }
 }
 
