@@ -21,6 +21,8 @@ pub type Role = relay | source(news: Size)
 pub data Rules { scheme: Scheme, lifetime: Lifetime }
 
 pub fn Rules.beats(self, challenger: Update, holder: Update) -> Bool {
+  claim if @scheme is not :plain { result == @scheme.beats(challenger.number, holder.number) }
+
   if @scheme is :plain and challenger.number == holder.number {
     challenger.is_flush and not holder.is_flush
   } else {

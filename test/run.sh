@@ -13,3 +13,23 @@ code=0
 "$PROGRAM" run missing 2> err || code=$?
 [ "$code" = 2 ]
 expect_text err 'no such file or folder'
+
+# The examples in README.md.
+"$PROGRAM" list > out
+expect_text out 'off-and-on'
+"$PROGRAM" play 1980 > out
+expect_text out '#8 beats #44'
+"$PROGRAM" play 1980 --watch circle --ticks 30 > out
+expect_text out '*40 *8 *40 *44'
+"$PROGRAM" play 1980 --also 'at 80 reboot all' > out
+expect_text out 'circle: drained.'
+"$PROGRAM" show 1980 > mine.txt
+"$PROGRAM" run mine.txt > out
+expect_text out 'circle: ENDLESS'
+
+# A storm among 10,000 routers.
+printf 'network grid 100 100\nsource 1 44\nat 5 flip 2 2 5\nat 5 flip 2 5\nat 5 flip 2 2\n' > large
+"$PROGRAM" run large > out
+expect_text out 'circle: ENDLESS'
+expect_text out 'lollipop: ENDLESS'
+expect_text out 'plain: overloaded'
