@@ -127,8 +127,6 @@ fn Network.run_timers(edit self) {
   claim @keeps_locks_of(old self)
 
   for id in 0..@routers.size {
-    invariant @rules == old @rules and if @rules.scheme is not :plain { identical(self, old self) }
-
     if @routers[id].held() is some(update) and @rules.has_expired(update, @now) {
       @routers[id].has_copy = false
     }

@@ -16,6 +16,7 @@ proof fn taking_keeps_surplus(a: [Sent], a_next: Int, b: [Sent], b_next: Int, ta
   require Scheme.lollipop.beats(taken.update.number, a[a.size - 1].update.number)
   claim has_surplus(a + [taken], a_next, b, b_next)
 
+  // The steps that a had sent before are still there.
   prove (a + [taken])[..a.size] == a
 }
 
@@ -26,7 +27,10 @@ proof fn accepting_keeps_surplus(a: [Sent], a_next: Int, b: [Sent], b_next: Int,
   require Scheme.circle.beats(taken.update.number, a[a.size - 1].update.number)
   claim has_surplus(a + [taken], a_next, b, b_next + 1)
 
+  // The update that was read takes its steps out of the queue.
   first_unread_step(b, b_next)
+
+  // The steps that a had sent before are still there.
   prove (a + [taken])[..a.size] == a
 }
 
@@ -36,6 +40,7 @@ proof fn dropping_keeps_surplus(a: [Sent], a_next: Int, b: [Sent], b_next: Int) 
   require not Scheme.circle.beats(b[b_next].update.number, a[a.size - 1].update.number)
   claim has_surplus(a, a_next, b, b_next + 1)
 
+  // The update that was read takes its steps out of the queue.
   first_unread_step(b, b_next)
 }
 
@@ -99,8 +104,10 @@ proof fn reading_keeps_surplus(before: Network, after: Network, input: Int, ther
   if a_after.size == a.size {
     if input == back { dropping_keeps_surplus(a, a_next, b, b_next) }
   } else if input == back {
+    // The update came along the locked line.
     accepting_keeps_surplus(a, a_next, b, b_next, a_after[a.size])
   } else {
+    // The update came from a third router.
     taking_keeps_surplus(a, a_next, b, b_next, a_after[a.size])
   }
 }
