@@ -22,3 +22,19 @@
 4. Unless it's damaged, rebooted or aged out, a router's copy gives way only to one that beats it.
 5. Plain numbers never go round in a circle, and nor does the straight starting run.
 6. The queue sizes that I'm shown are the ones that the routers had.
+
+## Other rules that a user would notice
+- A source that reboots has new news, which it issues at once.
+- News that comes while the source's flush lasts goes out when it starts again. A router that holds
+  a flush counts as missing the news.
+- A flip at a router that holds no copy does nothing, and the report says so for that scheme.
+- A flip doesn't change an update's news or its age, or move it on or off the straight run.
+- Of two updates that were sent in the same tick, a router first reads the one whose line was listed
+  first. A copy that's repeated after a reboot counts as sent when the neighbor took it.
+- Queues have no size limit, and nothing is lost on a line except by a reboot.
+- A locked run is still undecided until a router on a locked line has been right round a circle.
+- A storm that the script itself ends shows in the chart, but no circle is printed for it.
+- With no `--ticks`, a run lasts 200 ticks past its last event, rounded up to a hundred.
+- `--also` adds its lines at the script's end, and a later `source` or `lifetime` line wins.
+- A network needn't be connected. Routers that are cut off just miss the news.
+- `--watch` leaves out ticks in which no router took a number, and doesn't show copies being lost.
