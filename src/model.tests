@@ -1,66 +1,29 @@
 // Compares whole runs with a slow model that's written from README.md. It has real inboxes and
 // ages that count up, and shares no code with the simulator.
+import ./cases { Case, Fault, Pick, When }
 import ./script
 import ./trial
-
-type Name = Int where 0 <= it <= 4
-type BitNumber = Int where 0 <= it <= 5
-type When = Int where 1 <= it <= 12
-type Start = Int where 0 <= it <= 63
-type Life = Int where 4 <= it <= 60
-type Fault = send | flip(Name, BitNumber) | reboot(Name) | reboot_all | three_copies(Name)
-type Faults = List<(When, Fault)> where it.size <= 8
-
-// A line of five routers, with some more links.
-data Case {
-  extra_links: List<(Name, Name)>,
-  source: Name,
-  start: Start,
-  life: Life,
-  faults: Faults,
-}
-
-fn Case.links(self) -> List<(Int, Int)> {
-  var links: List<(Int, Int)> = [(0, 1), (1, 2), (2, 3), (3, 4)]
-  for (a, b) in @extra_links {
-    if a != b { links.push_unique((min(a, b), max(a, b))) }
-  }
-
-  links
-}
-
-// Flipping the bits worth 32, 16, 32 and 16 visits three more points that are spread round the
-// circle.
-const spreading_bits = [4, 5, 4, 5]
-
-fn Case.text(self) -> Text {
-  var lines = @links().map(((a, b)) => "link {a} {b}")
-  lines.push("source {@source} {@start}\nlifetime {@life}")
-  for (tick, fault) in @faults {
-    match fault {
-      :send => lines.push("at {tick} send")
-      :flip(name, bit) => lines.push("at {tick} flip {name} {bit}")
-      :reboot(name) => lines.push("at {tick} reboot {name}")
-      :reboot_all => lines.push("at {tick} reboot all")
-      :three_copies(name) => for bit in spreading_bits { lines.push("at {tick} flip {name} {bit}") }
-    }
-  }
-
-  lines.join("\n")
-}
 
 data Message { number: Int, news: Int, age: Int = 0, is_flush: Bool = false }
 data Letter { message: Message, from: Int, to: Int, line: Int, sent: Int }
 
+type Way = read | issued | damaged
+data Taking { router: Int, tick: Int, message: Message, way: Way }
+
 data Model {
   scheme: Text,
   case: Case,
+  links: List<(Int, Int)>,
+  source: Int,
   copies: List<Message?>,
   taken_at: List<Int>,
-  history: List<(Int, Int, Int)> = [],  // each router, tick and number that it took
   letters: List<Letter> = [],
   news: Int = 0,
   now: Int = 0,
+  history: List<Taking> = [],
+  missed_flips: List<(Int, Int)> = [],  // each tick and router
+  waiting: List<Int> = [0],             // the number of letters after each tick, from tick 0
+  missing: List<Int> = [0],             // and of routers without the latest news
 }
 
 fn Model.is_newer(self, a: Message, b: Message) -> Bool {
@@ -71,14 +34,15 @@ fn Model.is_newer(self, a: Message, b: Message) -> Bool {
 }
 
 fn Model.is_dead(self, message: Message) -> Bool {
-  @scheme == "plain" and message.age >= if message.is_flush { @case.life / 4 } else { @case.life }
+  @scheme == "plain"
+    and message.age >= if message.is_flush { @case.life() / 4 } else { @case.life() }
 }
 
-fn Model.hold(edit self, name: Int, message: Message) {
+fn Model.hold(edit self, name: Int, message: Message, way: Way) {
   @copies[name] = message
   @taken_at[name] = @now
-  @history.push((name, @now, message.number))
-  for line, (a, b) in @case.links() {
+  @history.push(Taking { router: name, tick: @now, message, way })
+  for line, (a, b) in @links {
     if name == a or name == b {
       @letters.push(Letter { message, from: name, to: a + b - name, line, sent: @now })
     }
@@ -94,7 +58,7 @@ fn Model.successor(self, last: Message?) -> Message? {
 }
 
 fn Model.originate(edit self) {
-  if @successor(@copies[@case.source]) is some(message) { @hold(@case.source, message) }
+  if @successor(@copies[@source]) is some(message) { @hold(@source, message, :issued) }
 }
 
 fn Model.suffer(edit self, fault: Fault) {
@@ -103,26 +67,36 @@ fn Model.suffer(edit self, fault: Fault) {
       @news += 1
       @originate()
     }
-    :flip(name, bit) => if @copies[name] is some(message) {
-      worth = 2.pow(bit)
-      change = if (message.number + 64) / worth % 2 == 1 { -worth } else { worth }
-      @hold(name, Message { ..message, number: message.number + change })
-    }
-    :three_copies(name) => for bit in spreading_bits { @suffer(:flip(name, bit)) }
-    :reboot_all => for name in 0..5 { @suffer(:reboot(name)) }
-    :reboot(name) => {
-      @copies[name] = none
-      @letters.retain(letter => letter.from != name and letter.to != name)
-      for line, (a, b) in @case.links() {
-        from = a + b - name
-        if (name == a or name == b) and @copies[from] is some(message) {
-          @letters.push(Letter { message, from, to: name, line, sent: @taken_at[from] })
-        }
-      }
+    :flip(pick, bits) => @flip(@case.router(pick), bits.map(bit => 2.pow(bit)))
+    :reboot(pick) => @reboot(@case.router(pick))
+    :reboot_all => for name in 0..@copies.size { @reboot(name) }
+  }
+}
 
-      if name == @case.source { @suffer(:send) }
+fn Model.flip(edit self, name: Int, worths: [Int]) {
+  var message = copy @copies[name] else {
+    @missed_flips.push((@now, name))
+    return
+  }
+
+  for worth in worths {
+    message.number += if (message.number + 64) / worth % 2 == 1 { -worth } else { worth }
+  }
+
+  @hold(name, message, :damaged)
+}
+
+fn Model.reboot(edit self, name: Int) {
+  @copies[name] = none
+  @letters.retain(letter => letter.from != name and letter.to != name)
+  for line, (a, b) in @links {
+    from = a + b - name
+    if (name == a or name == b) and @copies[from] is some(message) {
+      @letters.push(Letter { message, from, to: name, line, sent: @taken_at[from] })
     }
   }
+
+  if name == @source { @suffer(:send) }
 }
 
 fn Model.read_one(edit self, name: Int) {
@@ -131,13 +105,17 @@ fn Model.read_one(edit self, name: Int) {
   message = @letters.remove(at).message
   if @is_dead(message) { return }
   own = @copies[name] else {
-    @hold(name, message)
+    @hold(name, message, :read)
     return
   }
 
   if not @is_newer(message, own) { return }
-  overtakes = name == @case.source and (@scheme == "plain" or own.number < 0)
-  @hold(name, if overtakes { @successor(message) else message } else { message })
+  overtakes = name == @source and (@scheme == "plain" or own.number < 0)
+  if overtakes and @successor(message) is some(next) {
+    @hold(name, next, :issued)
+  } else {
+    @hold(name, message, :read)
+  }
 }
 
 fn Model.tick(edit self) {
@@ -147,81 +125,134 @@ fn Model.tick(edit self) {
     if edit held is some(message) { message.age += 1 }
   }
 
-  for (tick, fault) in copy @case.faults {
-    if tick == @now { @suffer(fault) }
+  for (when, fault) in copy @case.faults {
+    if when.tick() == @now { @suffer(fault) }
   }
 
-  for name in 0..5 {
+  for name in 0..@copies.size {
     if @copies[name] is some(message) and @is_dead(message) { @copies[name] = none }
   }
 
-  age = @copies[@case.source]?.age
-  if age is none or (@scheme == "plain" and age is some(ticks) and ticks >= @case.life / 2) {
+  age = @copies[@source]?.age
+  if age is none or (@scheme == "plain" and age is some(ticks) and ticks >= @case.life() / 2) {
     @originate()
   }
 
-  for name in 0..5 { @read_one(name) }
+  for name in 0..@copies.size { @read_one(name) }
+  @waiting.push(@letters.size)
+  @missing.push(@copies.count(held => held?.news != @news or held?.is_flush == true))
 }
 
-fn Model.start(scheme: Str, case: Case) -> Model {
-  copies = List.filled<Message?>(5, Message { number: case.start, news: 0 })
-  Model { scheme, case, copies, taken_at: List.filled(5, 0) }
-}
-
-const limit = 40
-
-test "all three schemes' runs agree with the model" (case: Case) {
-  trials = trial.run_all(script.parse(case.text()), limit)
-  for index, scheme in ["circle", "lollipop", "plain"] {
-    var model = Model.start(scheme, case), waiting = List<Int>()
-    for _ in 0..limit {
-      model.tick()
-      waiting.push(model.letters.size)
+// The case's run under each scheme.
+fn run_all(case: Case) -> List<Model> {
+  routers = case.names().size
+  ["circle", "lollipop", "plain"].map(scheme => {
+    var model = Model {
+      scheme,
+      case,
+      links: case.links(),
+      source: case.source(),
+      copies: List.filled<Message?>(routers, Message { number: case.start(), news: 0 }),
+      taken_at: List.filled(routers, 0),
     }
 
+    for _ in 0..case.limit() { model.tick() }
+    model
+  })
+}
+
+type Ending = drained(Int) | overloaded(Int) | busy
+
+fn Model.ending(self) -> Ending {
+  settled = max(@case.last_fault(), 1)
+  lull = @waiting[settled..].find(0) else return :busy
+  last_empty = @waiting.find_last_where(size => size == 0) else panic("there was a lull")
+  if @now - last_empty > @case.life() / 2 {
+    :overloaded(last_empty)
+  } else {
+    :drained(settled + lull)
+  }
+}
+
+fn Model.up_to_date_since(self) -> Int? {
+  last_gap = @missing.find_last_where(count => count > 0) else return 0
+  if last_gap == @now { none } else { last_gap + 1 }
+}
+
+fn expect_agreement(case: Case) {
+  trials = trial.run_all(script.parse(case.text()), case.limit())
+  for index, model in run_all(case) {
     actual = trials[index]
-    expect actual.spans.map(span => span.peak) == waiting.chunks(4).filter_map(part => part.max())
-    expect actual.network.waiting() == model.letters.size
-    for name, router in actual.network.routers {
+    network = actual.network
+    expect actual.spans.map(span => span.peak)
+      == model.waiting[1..].chunks((model.now + 9) / 10).filter_map(part => part.max())
+    expect network.waiting() == model.letters.size
+    expect network.routers.size - network.up_to_date() == model.missing[model.now]
+    expect actual.up_to_date_since.map(tick => Int(tick)) == model.up_to_date_since()
+    expect network.missed_flips.map(((tick, id)) => (Int(tick), Int(id))) == model.missed_flips
+    for name, router in network.routers {
       expect router.held().map(held => (Int(held.number), Int(held.news), held.is_flush))
         == model.copies[name].map(held => (held.number, held.news, held.is_flush))
+      expect router.sent[1..].map(entry => (Int(entry.tick), Int(entry.update.number)))
+        == model.history
+          .filter(each => each.router == name)
+          .map(each => (each.tick, each.message.number))
     }
 
-    last_fault = case.faults.map(fault => fault.0).max() else 1
-    lull = waiting[last_fault - 1..].find(0)
-    last_empty = (waiting.find_last_where(size => size == 0) else -1) + 1
-    expect match lull {
-      none => actual.verdict is :endless(_) | :out_of_time
-      some(_) if limit - last_empty > case.life / 2 => actual.verdict == :overloaded(last_empty)
-      some(later) => actual.verdict == :drained(last_fault + later)
+    expect match model.ending() {
+      :busy => actual.verdict is :endless(_) | :out_of_time
+      :overloaded(tick) => actual.verdict == :overloaded(tick)
+      :drained(tick) => actual.verdict == :drained(tick)
     }
   }
 }
 
-type EarlyLimit = Int where 12 <= it <= 30
+test "all three schemes' runs agree with the model" (case: Case, when: When, pick: Pick) {
+  expect_agreement(case)
+  expect_agreement(case.with_storm(when, pick))
+}
 
-// Most cases have no storm, so this adds the makings of one.
-fn Case.with_storm(self, tick: When, name: Name) -> Case {
-  Case { ..self, faults: copy @faults.first_items(7) + [(tick, :three_copies(name))] }
+const spread_size = 400
+
+test "so do an even spread of runs" {
+  for case in cases.spread(spread_size) { expect_agreement(case) }
+}
+
+test "the spread has each kind of run" {
+  runs = cases.spread(spread_size).flat_map(case => run_all(case))
+  expect runs.any(run => run.ending() is :overloaded(_))
+  expect runs.any(run => run.ending() is :drained(_) and not run.letters.is_empty())
+  expect runs.any(run => run.ending() is :busy and run.now > run.case.last_fault() + 200)
+  expect runs.any(run => run.now == run.case.last_fault())
+  expect runs.any(run => run.missed_flips.size > 1)
+  expect runs.any(run => run.copies.size == 1)
+  expect runs.any(run => run.links.size < run.copies.size - 1)
+  expect runs.any(run => 0 < run.missing[run.now] < run.copies.size)
+  expect runs.any(run => run.up_to_date_since() is some(tick) and tick > 160)
+  expect runs.any(
+    run => run.case.lifetime_line is none and run.history.any(each => each.message.is_flush)
+  )
 }
 
 test "a run that's called endless stays busy in the model, which took its circle's updates" (
   calm: Case,
-  tick: When,
-  name: Name,
-  early_limit: EarlyLimit,
+  when: When,
+  pick: Pick,
 ) {
-  case = calm.with_storm(tick, name)
-  for run in trial.run_all(script.parse(case.text()), early_limit) {
-    :endless(storm) = run.verdict else continue
-    var model = Model.start(run.network.rules.scheme.name, case)
-    for _ in 0..early_limit { model.tick() }
-
+  case = calm.with_storm(when, pick)
+  trials = trial.run_all(script.parse(case.text()), case.limit())
+  var models = run_all(case)
+  for index, edit model in models {
+    :endless(storm) = trials[index].verdict else continue
     var earlier = Message { number: storm.circle[storm.circle.size - 1].update.number, news: 0 }
     for entry in storm.circle {
       later = Message { number: entry.update.number, news: 0 }
       expect model.is_newer(later, earlier)
-      expect model.history.has((storm.router, entry.tick, later.number))
+      expect model.history.any(
+        each => each.router == storm.router
+          and each.tick == entry.tick
+          and each.message.number == later.number
+      )
       earlier = later
     }
 
@@ -234,9 +265,10 @@ test "a run that's called endless stays busy in the model, which took its circle
 
 test "given time, a run on a circle either drains or is proven endless" (
   calm: Case,
-  tick: When,
-  name: Name,
+  when: When,
+  pick: Pick,
 ) {
-  trials = trial.run_all(script.parse(calm.with_storm(tick, name).text()), 300)
+  case = calm.with_storm(when, pick)
+  trials = trial.run_all(script.parse(case.text()), case.last_fault() + 288)
   expect trials[0].verdict is not :out_of_time and trials[1].verdict is not :out_of_time
 }

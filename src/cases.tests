@@ -1,0 +1,151 @@
+// The scripts that generated tests run. A Case gives its text to the program, and its meaning to
+// the model.
+import random
+
+type Count = Int where 1 <= it <= 8
+type Name = Int where 1 <= it <= 10
+type Start = Int where 0 <= it <= 63
+type Life = Int where 4 <= it <= 240
+type BitNumber = Int where 0 <= it <= 5
+type Bits = List<BitNumber> where 1 <= it.size <= 3
+type Offset = Int where 1 <= it <= 12
+type SpareTicks = Int where 0 <= it <= 100
+type Faults = List<(When, Fault)> where it.size <= 12
+type Links = List<(Name, Name)> where it.size <= 10
+
+// Chooses one of a case's routers, however many it has.
+pub type Pick = Int where 0 <= it <= 9
+
+// Faults come in clusters, so that they meet each other, and the default lifetime's timers.
+pub table Era   | first_tick: Int {
+  opening       | 0
+  soon_after    | 12
+  first_refresh | 74
+  first_expiry  | 154
+  late          | 294
+}
+
+pub data When { era: Era, offset: Offset }
+
+pub fn When.tick(self) -> Int { @era.first_tick + @offset }
+
+pub type Fault = send | flip(Pick, Bits) | reboot(Pick) | reboot_all
+
+pub data Case {
+  is_ring: Bool,  // or else a line
+  count: Count,
+  extra_links: Links,  // which may add routers, and needn't connect them to the rest
+  source_line: (Pick, Start)?,
+  lifetime_line: Life?,
+  faults: Faults,            // in no order
+  spare_ticks: SpareTicks?,  // after the last fault, if the limit isn't the default
+}
+
+fn Case.added_links(self) -> List<(Int, Int)> {
+  var links = List<(Int, Int)>()
+  for (a, b) in @extra_links {
+    known = @shape_links() + links
+    if a != b and not known.has((a, b)) and not known.has((b, a)) { links.push((a, b)) }
+  }
+
+  links
+}
+
+fn Case.shape_links(self) -> List<(Int, Int)> {
+  var links = List.filled_by<(Int, Int)>(@count - 1, i => (i + 1, i + 2))
+  if @is_ring and @count > 2 { links.push((1, @count)) }
+  links
+}
+
+// In the order in which the script first names them.
+pub fn Case.names(self) -> List<Int> {
+  var names = List.filled_by<Int>(@count, i => i + 1)
+  for (a, b) in @added_links() {
+    names.push_unique(a)
+    names.push_unique(b)
+  }
+
+  names
+}
+
+// Each line's routers, by their positions in `names`.
+pub fn Case.links(self) -> List<(Int, Int)> {
+  (@shape_links() + @added_links()).map(((a, b)) => (@position_of(a), @position_of(b)))
+}
+
+fn Case.position_of(self, name: Int) -> Int { @names().find(name) else panic("it's in a link") }
+
+pub fn Case.router(self, pick: Pick) -> Int { pick % @names().size }
+pub fn Case.source(self) -> Int { @router(@source_line?.0 else 0) }
+pub fn Case.start(self) -> Int { @source_line?.1 else 0 }
+pub fn Case.life(self) -> Int { @lifetime_line else 160 }
+pub fn Case.last_fault(self) -> Int { @faults.map(fault => fault.0.tick()).max() else 0 }
+
+pub fn Case.limit(self) -> Int {
+  spare = @spare_ticks else return (@last_fault() + 299) / 100 * 100
+  max(@last_fault() + spare, 1)
+}
+
+fn Case.name(self, pick: Pick) -> Int { @names()[@router(pick)] }
+
+pub fn Case.text(self) -> Text {
+  var lines: List<Text> = ["network {if @is_ring { "ring" } else { "line" }} {@count}"]
+  for (a, b) in @added_links() { lines.push("link {a} {b}") }
+  if @source_line is some((pick, start)) { lines.push("source {@name(pick)} {start}") }
+  if @lifetime_line is some(life) { lines.push("lifetime {life}") }
+  for (when, fault) in @faults {
+    words: Text = match fault {
+      :send => "send"
+      :flip(pick, bits) => "flip {@name(pick)} {bits.map(bit => "{bit}").join(" ")}"
+      :reboot(pick) => "reboot {@name(pick)}"
+      :reboot_all => "reboot all"
+    }
+
+    lines.push("at {when.tick()} {words}")
+  }
+
+  lines.join("\n")
+}
+
+// Few cases have a storm by chance, so this adds the makings of one. Flipping the bits worth 16,
+// 32, 16 and 32 visits three more points that are spread round the circle.
+pub fn Case.with_storm(self, when: When, pick: Pick) -> Case {
+  var faults = copy @faults.first_items(8)
+  for bit in [4, 5, 4, 5] { faults.push((when, :flip(pick, [bit]))) }
+  Case { ..self, faults }
+}
+
+// Generated values lean toward the small and the quiet. These are spread evenly, and every other
+// one has the makings of a storm.
+pub fn spread(count: Size) -> List<Case> {
+  var rng = random.new(1980)
+  List.filled_by(count, index => {
+    case = Case {
+      is_ring: rng.below(2) == 0,
+      count: 1 + rng.below(8),
+      extra_links: List.filled_by(
+        rng.below(2) * rng.below(11),
+        _ => (1 + rng.below(10), 1 + rng.below(10)),
+      ),
+      source_line: if rng.below(8) == 0 { none } else { (rng.below(10), rng.below(64)) },
+      lifetime_line: if rng.below(2) == 0 { none } else { 4 + rng.below(1 + rng.below(237)) },
+      faults: List.filled_by(rng.below(13), _ => (draw_when(edit rng), draw_fault(edit rng))),
+      spare_ticks: if rng.below(4) == 0 { none } else { rng.below(1 + rng.below(101)) },
+    }
+
+    if index % 2 == 0 { case } else { case.with_storm(draw_when(edit rng), rng.below(10)) }
+  })
+}
+
+fn draw_when(edit rng: random.Rng) -> When {
+  When { era: Era.all[rng.below(1 + rng.below(5))], offset: 1 + rng.below(1 + rng.below(12)) }
+}
+
+fn draw_fault(edit rng: random.Rng) -> Fault {
+  match rng.below(12) {
+    0 => :reboot_all
+    1..=3 => :reboot(rng.below(10))
+    4..=5 => :send
+    else => :flip(rng.below(10), List.filled_by(1 + rng.below(3), _ => rng.below(6)))
+  }
+}
