@@ -33,6 +33,8 @@
   first. A copy that's repeated after a reboot counts as sent when the neighbor took it.
 - Queues have no size limit, and nothing is lost on a line except by a reboot.
 - A locked run is still undecided until a router on a locked line has been right round a circle.
+- An update in a circle is traced back along the way that it really came, to where it first had that
+  number. So a copy whose bits were flipped and flipped back is still "the original".
 - A storm that the script itself ends shows in the chart, but no circle is printed for it.
 - With no `--ticks`, a run lasts 200 ticks past its last event, rounded up to a hundred.
 - `--also` adds its lines at the script's end, and a later `source` or `lifetime` line wins.

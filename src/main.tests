@@ -57,6 +57,14 @@ test "an endless run shows its circle" with scenarios {
   })
 }
 
+test "a storm isn't blamed on an equal copy that never spread" with scenarios {
+  bystander = each("-a 'at 1 flip MIT 2'", "-a 'link x y' -a 'at 1 flip x 2'")
+  with_tool(() => {
+    output = run_command("play 1980 {bystander}").stdout
+    expect output.count("101000, damaged in HARV at tick 5") == 2
+  })
+}
+
 test "a run that only reaches its limit isn't called endless" with scenarios {
   with_tool(() => {
     output = run_command("run - -t 50", input: "network line 99\nat 1 send").stdout

@@ -12,8 +12,9 @@ pub type Action =
   | reboot(RouterId)
   | reboot_all
 
-// How a router came by a copy.
-pub type Cause = held_at_start | issued | damaged | read_from(RouterId)
+// How a router came by a copy. One that it read is at `index` in the neighbor's own record.
+// A storm keeps millions of these, so they're small. A record that outgrew a u32 would take 200 GB.
+pub type Cause = held_at_start | issued | damaged | read_from(neighbor: u32, index: u32)
 
 pub data Sent { update: Update, tick: Tick, cause: Cause }
 
@@ -160,7 +161,7 @@ fn Network.deliver(edit self, input: Size) {
 
   role: Role = if to == @source { :source(@news) } else { :relay }
   if @rules.react(role, @routers[to].held(), arrival, @now) is some(update) {
-    cause: Cause = if update == arrival { :read_from(from) } else { :issued }
+    cause: Cause = if update == arrival { :read_from(u32(from), u32(next)) } else { :issued }
     @routers[to].flood(Sent { update, tick: @now, cause })
   }
 
@@ -181,15 +182,34 @@ pub fn Network.up_to_date(self) -> Int {
   )
 }
 
-// The router where an update was first issued or damaged, and that router's record of it.
-pub fn Network.origin_of(self, update: Update) -> (RouterId, Sent) {
-  var origins = List<(RouterId, Sent)>()
-  for id, each in @routers {
-    if each.sent.first_where(entry => entry.update == update and entry.cause is not :read_from(_))
-        is some(entry) {
-      origins.push((id, entry))
-    }
-  }
+// The router's record has this entry, in which it came by the update without reading it.
+pub spec fn Network.is_beginning(self, id: Int, entry: Sent, update: Update) -> Bool {
+  0 <= id < @routers.size
+    and @routers[id].sent.has(entry)
+    and entry.update == update
+    and entry.cause is not :read_from(_, _)
+}
 
-  origins.min_by(((_, entry)) => entry.tick) else panic("every update began somewhere")
+// Follows a copy that a router read back the way that it came, to the router where it first became
+// what it is, and that router's record of it. An equal copy that began elsewhere doesn't count.
+pub fn Network.origin_of(self, arrival: Sent) -> (RouterId, Sent) {
+  claim @is_beginning(result.0, result.1, arrival.update)
+
+  :read_from(neighbor, position) = arrival.cause else panic("only a copy that was read is traced")
+  var id: RouterId = neighbor, index: Size = position, origin: (RouterId, Sent)? = none
+  loop {
+    invariant if origin is some((at, found)) { @is_beginning(at, found, arrival.update) }
+
+    entry = @routers[id].sent[index]
+    if entry.cause is :read_from(sender, earlier) {
+      (id, index) = (sender, earlier)
+      continue
+    }
+
+    if entry.update == arrival.update { origin = (id, entry) }
+
+    // A flip may only have undone an earlier one, so the trail goes on to the copy that it damaged.
+    if entry.cause is not :damaged { return origin else panic("every update began somewhere") }
+    index -= 1
+  }
 }

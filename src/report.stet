@@ -1,8 +1,7 @@
 // Words the results for a visitor.
 import unicode
-import ./network { Network }
+import ./network { Network, Sent }
 import ./numbering
-import ./router { Update }
 import ./script { Script }
 import ./storm { Storm }
 import ./trial { Trial }
@@ -103,7 +102,7 @@ fn storm_lines(names: [Text], network: Network, found: Storm) -> List<Text> {
       "tick {entry.tick}",
       "#{entry.update.number} beats #{replaced.number}",
       "{numbering.steps(replaced.number, entry.update.number)} ahead",
-      "{entry.update.number.to_radix(2, 6)}, {origin(names, network, entry.update)}",
+      "{entry.update.number.to_radix(2, 6)}, {origin(names, network, entry)}",
     ])
 
     replaced = entry.update
@@ -119,12 +118,12 @@ fn storm_lines(names: [Text], network: Network, found: Storm) -> List<Text> {
     ]
 }
 
-fn origin(names: [Text], network: Network, update: Update) -> Text {
-  (id, entry) = network.origin_of(update)
+fn origin(names: [Text], network: Network, arrival: Sent) -> Text {
+  (id, entry) = network.origin_of(arrival)
   match entry.cause {
     :held_at_start => "the original"
     :issued => "issued by {names[id]} at tick {entry.tick}"
     :damaged => "damaged in {names[id]} at tick {entry.tick}"
-    :read_from(_) => panic("an update doesn't begin by being read")
+    :read_from(_, _) => panic("an update doesn't begin by being read")
   }
 }

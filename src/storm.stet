@@ -51,7 +51,7 @@ fn latest_circle(rules: Rules, history: [Sent]) -> List<Sent>? {
     }
 
     replaced = history[start - 1].update
-    if history[start].cause is not :read_from(_) { return none }
+    if history[start].cause is not :read_from(_, _) { return none }
     if not rules.beats(history[start].update, replaced) { return none }
     for last in start + 2..history.size {
       if history[last].update.number == replaced.number { return copy history[start..last + 1] }

@@ -12,7 +12,7 @@ fn circle_in(history: [Sent]) -> List<Int>? {
 }
 
 fn circle_among(numbers: [Number]) -> List<Int>? {
-  circle_in(numbers.map(number => entry(number, :read_from(0))))
+  circle_in(numbers.map(number => entry(number, :read_from(0, 0))))
 }
 
 test circle_among {

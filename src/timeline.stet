@@ -24,7 +24,7 @@ fn label(entry: Sent) -> Text {
   mark = match entry.cause {
     :damaged => "*"
     :issued => "+"
-    :held_at_start | :read_from(_) => ""
+    :held_at_start | :read_from(_, _) => ""
   }
 
   "{mark}{if entry.update.is_flush { "x" } else { "" }}{entry.update.number}"
