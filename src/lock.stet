@@ -1,14 +1,15 @@
 // Tells a storm that can never end from one that just hasn't ended yet.
 //
-// Take two neighbors whose numbers are on the circle. Each has sent the other a chain of updates,
-// every one beating the last. Add up how many steps the unread parts of the two chains go forward,
-// and take away how far each router is already ahead of the last update that it read from the
-// other. What's left is their surplus.
+// Take a loop of routers whose numbers are on the circle. The shortest is two neighbors, there and
+// back. Each router has sent the next a chain of updates, every one beating the last. Add up how
+// many steps the unread parts of the chains go forward, and take away how far each router is
+// already ahead of the last update that it read from the one before. What's left is the loop's
+// surplus.
 //
 // Reading an update never shrinks the surplus, since a router that moves forward sends those same
-// steps back, and one that doesn't was already past them. Nor does taking an update from a third
-// router, for the same reason. And a surplus above zero needs an unread update. So once there is
-// one, the line is locked: it's never quiet again, whoever reads what in whichever order.
+// steps on, and one that doesn't was already past them. Nor does taking an update from outside the
+// loop, for the same reason. And a surplus above zero needs an unread update. So once there is one,
+// the loop is locked: it's never quiet again, whoever reads what in whichever order.
 part of network
 
 // The steps forward in the updates from `next` on.
@@ -28,67 +29,110 @@ spec fn is_chain(sent: [Sent], next: Int) -> Bool {
     }
 }
 
-// One direction's share of the surplus. The reader's own history is `reader`.
+// One channel's share of the surplus. The reader's own history is `reader`.
 spec fn share(sent: [Sent], next: Int, reader: [Sent]) -> Int {
   if not (1 <= next <= sent.size and reader.size > 0) { return 0 }
   ahead = numbering.steps(sent[next - 1].update.number, reader[reader.size - 1].update.number)
   unread_steps(sent, next) - ahead
 }
 
-spec fn has_surplus(a: [Sent], a_next: Int, b: [Sent], b_next: Int) -> Bool {
-  is_chain(a, a_next) and is_chain(b, b_next) and share(a, a_next, b) + share(b, b_next, a) > 0
+// The channel carries a chain between two routers whose copies are on the circle.
+spec fn Network.is_steady(self, channel: Int) -> Bool {
+  Channel { from, to, next } = @channels.get(channel) else return false
+  @rules.scheme is not :plain
+    and from != to
+    and @is_on_circle(from)
+    and @is_on_circle(to)
+    and is_chain(@routers[from].sent, next)
 }
 
-// Whether the channel at `out` and the one after it are the two directions of a locked line.
-pub spec fn Network.is_locked(self, out: Int) -> Bool {
-  if @rules.scheme is :plain or not (0 <= out and out + 1 < @channels.size) { return false }
-  there = @channels[out]
-  back = @channels[out + 1]
-  there.from == back.to
-    and there.to == back.from
-    and there.from != there.to
-    and there.from < @routers.size
-    and back.from < @routers.size
-    and @routers[there.from].has_copy
-    and @routers[back.from].has_copy
-    and has_surplus(@routers[there.from].sent, there.next, @routers[back.from].sent, back.next)
+spec fn Network.is_on_circle(self, id: Int) -> Bool {
+  holder = @routers.get(id) else return false
+  holder.has_copy and holder.sent.size > 0 and holder.sent[holder.sent.size - 1].update.number >= 0
+}
+
+spec fn Network.share_of(self, channel: Int) -> Int {
+  Channel { from, to, next } = @channels.get(channel) else return 0
+  if from >= @routers.size or to >= @routers.size { return 0 }
+  share(@routers[from].sent, next, @routers[to].sent)
+}
+
+spec fn Network.surplus(self, path: [Size]) -> Int { path.sum(channel => @share_of(channel)) }
+
+spec fn Network.leads_to(self, channel: Size, following: Size) -> Bool {
+  channel < @channels.size
+    and following < @channels.size
+    and @channels[channel].to == @channels[following].from
+}
+
+spec fn Network.is_steady_path(self, path: [Size]) -> Bool {
+  path.size > 0
+    and (every channel in path { @is_steady(channel) })
+    and every i in 1..path.size { @leads_to(path[i - 1], path[i]) }
+}
+
+// Whether these channels, in this order, make a locked loop.
+pub spec fn Network.is_locked(self, path: [Size]) -> Bool {
+  @is_steady_path(path) and @leads_to(path[path.size - 1], path[0]) and @surplus(path) > 0
 }
 
 pub spec fn Network.keeps_locks_of(self, earlier: Network) -> Bool {
-  every out: Int {
-    if earlier.is_locked(out) { @is_locked(out) }
+  every path: List<Size> {
+    if earlier.is_locked(path) { @is_locked(path) }
   }
 }
 
-// A locked line, its two routers, and how many times its surplus would go round the circle.
-pub data Lock { channel: Size, a: RouterId, b: RouterId, laps: Int }
+// A locked loop, its routers, and how many times its surplus would go round the circle.
+pub data Lock { channels: List<Size>, routers: List<RouterId>, laps: Int }
 
+pub spec fn Network.has_lock(self, lock: Lock) -> Bool {
+  @is_locked(lock.channels)
+    and lock.routers.size == lock.channels.size
+    and (every i, channel in lock.channels { @channels.get(channel)?.from == lock.routers[i] })
+    and lock.laps * 64 == @surplus(lock.channels)
+}
+
+// The locked lines.
 pub fn Network.locks(self) -> List<Lock> {
-  claim every lock in result { @is_locked(lock.channel) }
+  claim every lock in result { @has_lock(lock) }
 
   var locks = List<Lock>()
   for line in 0..@channels.size / 2 {
-    if @lock_at(2 * line) is some(lock) { locks.push(lock) }
+    if @lock_on([2 * line, 2 * line + 1]) is some(lock) { locks.push(lock) }
   }
 
   locks
 }
 
-fn Network.lock_at(self, out: Size) -> Lock? {
-  claim (result is not none) == @is_locked(out)
-  claim if result is some(lock) { lock.channel == out }
+fn Network.lock_on(self, path: [Size]) -> Lock? {
+  claim (result is not none) == @is_locked(path)
+  claim if result is some(lock) { lock.channels == path and @has_lock(lock) }
 
-  there = @channels[out]
-  back = @channels[out + 1]
-  is_line = there.from == back.to and there.to == back.from and there.from != there.to
-  if @rules.scheme is :plain or not is_line { return none }
-  a = @routers[there.from]
-  b = @routers[back.from]
-  if not a.has_copy or not b.has_copy { return none }
-  surplus =
-    try measure_share(a.sent, there.next, b.sent) + try measure_share(b.sent, back.next, a.sent)
+  var surplus = 0, at = @channels[try path.last()].to
+  for i, channel in path {
+    invariant surplus == @surplus(path[..i])
+    invariant at == @channels[path[if i == 0 { path.size - 1 } else { i - 1 }]].to
+    invariant i == 0 or (@is_steady_path(path[..i]) and @leads_to(path[path.size - 1], path[0]))
+
+    if @channels[channel].from != at { return none }
+    surplus += try @measure_channel(channel)
+    at = @channels[channel].to
+  }
+
   if surplus <= 0 { return none }
-  Lock { channel: out, a: there.from, b: back.from, laps: surplus / numbering.circle_size }
+  proof surplus_is_whole_laps(self, path)
+  routers = path.map(channel => @channels[channel].from)
+  Lock { channels: path, routers, laps: surplus / numbering.circle_size }
+}
+
+fn Network.measure_channel(self, channel: Size) -> Int? {
+  claim (result is not none) == @is_steady(channel)
+  claim if result is some(steps) { steps == @share_of(channel) }
+
+  Channel { from, to, next } = @channels[channel]
+  if @rules.scheme is :plain or from == to or not @routers[from].has_copy { return none }
+  if (try @routers[to].held()).number < 0 { return none }
+  measure_share(@routers[from].sent, next, @routers[to].sent)
 }
 
 // Returns none unless the updates make a chain.
@@ -111,15 +155,16 @@ fn measure_share(sent: [Sent], next: Size, reader: [Sent]) -> Int? {
 }
 
 // However many more ticks go by with no new fault, a locked network still has an update waiting.
-pub fn stays_busy(take network: Network, out: Size, ticks: Size) -> Bool {
-  proved require network.is_locked(out)
+pub fn stays_busy(take network: Network, path: List<Size>, ticks: Size) -> Bool {
+  proved require network.is_locked(path)
   claim result
 
   for _ in 0..ticks {
-    invariant network.is_locked(out)
+    invariant network.is_locked(path)
 
     network.tick([])
   }
 
+  proof surplus_needs_unread_update(network, path)
   network.waiting() > 0
 }

@@ -78,7 +78,7 @@ test "three copies lock a line, if they lie on a circle" {
   network.tick([:flip(0, [2, 5]), :flip(0, [5]), :flip(0, [2])])
   for _ in 0..50 {
     expect network.locks()
-      == if scheme is :plain { [] } else { [Lock { channel: 0, a: 0, b: 1, laps: 1 }] }
+      == if scheme is :plain { [] } else { [Lock { channels: [0, 1], routers: [0, 1], laps: 1 }] }
     network.tick([])
   }
 }

@@ -108,7 +108,7 @@ fn storm_lines(names: [Text], network: Network, found: Storm) -> List<Text> {
     replaced = entry.update
   }
 
-  (a, b) = (names[found.lock.a], names[found.lock.b])
+  (a, b) = (names[found.lock.routers[0]], names[found.lock.routers[1]])
   laps = found.lock.laps.with_noun("whole lap", "whole laps")
   ["ENDLESS, and proven so. Router {names[found.router]} last went round this circle:"]
     + unicode.format_table(rows, [:left, :left, :right]).lines().map(row => "  {row}")

@@ -1,4 +1,4 @@
-// Finds the evidence for an endless run: a locked line, and a circle of updates that one of its
+// Finds the evidence for an endless run: a locked loop, and a circle of updates that one of its
 // routers has been round.
 import ./network { Lock, Network, Sent }
 import ./router { Rules }
@@ -19,7 +19,8 @@ pub spec fn is_part_of(circle: [Sent], history: [Sent]) -> Bool {
 }
 
 pub spec fn Storm.is_true_of(self, network: Network) -> Bool {
-  network.is_locked(@lock.channel)
+  network.has_lock(@lock)
+    and @lock.routers.has(@router)
     and is_circle(network.rules, @circle)
     and @router < network.routers.size
     and is_part_of(@circle, network.routers[@router].sent)
@@ -29,7 +30,7 @@ pub fn find(network: Network) -> Storm? {
   claim if result is some(storm) { storm.is_true_of(network) }
 
   for lock in network.locks() {
-    for router in [lock.a, lock.b] {
+    for router in lock.routers {
       if latest_circle(network.rules, network.routers[router].sent) is some(circle) {
         return Storm { lock, router, circle }
       }

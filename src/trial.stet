@@ -23,7 +23,7 @@ pub data Trial {
   up_to_date_since: Tick?,  // from when every router has had the latest news
 }
 
-// A run is called endless only if it ended with a locked line, and the circle shown is a real one.
+// A run is called endless only if it ended with a locked loop, and the circle shown is a real one.
 pub spec fn Trial.is_honest(self) -> Bool {
   if @verdict is :endless(found) { found.is_true_of(@network) } else { true }
 }

@@ -1,4 +1,4 @@
-// Why a locked line stays locked. src/lock.stet gives the argument in words.
+// Why a locked loop stays locked. src/lock.stet gives the argument in words.
 part of network
 
 proof fn first_unread_step(sent: [Sent], next: Int) {
@@ -10,38 +10,18 @@ proof fn first_unread_step(sent: [Sent], next: Int) {
   if next < sent.size - 1 { first_unread_step(sent[..sent.size - 1], next) }
 }
 
-// Router a takes an update that beats its own, and b's queue grows by as much as a moved.
-proof fn taking_keeps_surplus(a: [Sent], a_next: Int, b: [Sent], b_next: Int, taken: Sent) {
-  require has_surplus(a, a_next, b, b_next)
-  require Scheme.lollipop.beats(taken.update.number, a[a.size - 1].update.number)
-  claim has_surplus(a + [taken], a_next, b, b_next)
+spec fn last_number(sent: [Sent]) -> Number { sent.last()?.update.number else 0 }
 
-  // The steps that a had sent before are still there.
-  prove (a + [taken])[..a.size] == a
-}
+// The sender takes an update that beats its own, and the queue grows by as much as it moved.
+proof fn sending_adds_steps(sent: [Sent], next: Int, reader: [Sent], taken: Sent) {
+  require is_chain(sent, next) and reader.size > 0
+  require Scheme.lollipop.beats(taken.update.number, last_number(sent))
+  claim is_chain(sent + [taken], next)
+  claim share(sent + [taken], next, reader)
+    == share(sent, next, reader) + numbering.steps(last_number(sent), taken.update.number)
 
-// Router a reads b's next update, and takes it.
-proof fn accepting_keeps_surplus(a: [Sent], a_next: Int, b: [Sent], b_next: Int, taken: Sent) {
-  require has_surplus(a, a_next, b, b_next) and b_next < b.size
-  require taken.update.number == b[b_next].update.number
-  require Scheme.circle.beats(taken.update.number, a[a.size - 1].update.number)
-  claim has_surplus(a + [taken], a_next, b, b_next + 1)
-
-  // The update that was read takes its steps out of the queue.
-  first_unread_step(b, b_next)
-
-  // The steps that a had sent before are still there.
-  prove (a + [taken])[..a.size] == a
-}
-
-// Router a reads b's next update, and drops it, so it must have been past it already.
-proof fn dropping_keeps_surplus(a: [Sent], a_next: Int, b: [Sent], b_next: Int) {
-  require has_surplus(a, a_next, b, b_next) and b_next < b.size
-  require not Scheme.circle.beats(b[b_next].update.number, a[a.size - 1].update.number)
-  claim has_surplus(a, a_next, b, b_next + 1)
-
-  // The update that was read takes its steps out of the queue.
-  first_unread_step(b, b_next)
+  // The steps that it had sent before are still there.
+  prove (sent + [taken])[..sent.size] == sent
 }
 
 // What reading an update with this number does to a router whose own number is on the circle.
@@ -83,62 +63,88 @@ spec fn is_delivery(before: Network, after: Network, input: Int) -> Bool {
       ))
 }
 
-// A delivery, seen from the router at the start of `there`, if it's the one that reads.
-proof fn reading_keeps_surplus(before: Network, after: Network, input: Int, there: Int, back: Int) {
-  require is_delivery(before, after, input) and before.rules.scheme is not :plain
-  require 0 <= there < before.channels.size and 0 <= back < before.channels.size
-  require before.channels[there].from == before.channels[input].to
-  require before.channels[back].to == before.channels[input].to
-  require before.channels[there].to == before.channels[back].from
-  require before.channels[back].from != before.channels[input].to
-  require before.channels[back].from < before.routers.size
-  require before.routers[before.channels[there].from].has_copy
-  require before.surplus_between(there, back)
-  claim after.surplus_between(there, back) and after.routers[before.channels[there].from].has_copy
+// How many steps forward a router's number has gone.
+spec fn moved(before: Network, after: Network, id: Size) -> Int {
+  if id >= before.routers.size or id >= after.routers.size { return 0 }
+  numbering.steps(last_number(before.routers[id].sent), last_number(after.routers[id].sent))
+}
 
-  spec a = before.routers[before.channels[there].from].sent
-  spec b = before.routers[before.channels[back].from].sent
-  spec a_after = after.routers[before.channels[there].from].sent
-  spec a_next = before.channels[there].next
-  spec b_next = before.channels[back].next
-  if a_after.size == a.size {
-    if input == back { dropping_keeps_surplus(a, a_next, b, b_next) }
-  } else if input == back {
-    // The update came along the locked line.
-    accepting_keeps_surplus(a, a_next, b, b_next, a_after[a.size])
-  } else {
-    // The update came from a third router.
-    taking_keeps_surplus(a, a_next, b, b_next, a_after[a.size])
+// A channel gains the steps that its sender moves, and loses at most those that its reader moves.
+proof fn delivery_shifts_share(before: Network, after: Network, input: Int, channel: Size) {
+  require is_delivery(before, after, input) and before.is_steady(channel)
+  claim after.is_steady(channel)
+  claim after.share_of(channel) - before.share_of(channel)
+    >= moved(before, after, before.channels[channel].from)
+      - moved(before, after, before.channels[channel].to)
+
+  spec line = before.channels[channel]
+  spec sent = before.routers[line.from].sent
+  spec sent_after = after.routers[line.from].sent
+  if channel == input {
+    // The update that was read takes its steps out of the queue.
+    first_unread_step(sent, line.next)
+  } else if sent_after.size > sent.size {
+    sending_adds_steps(sent, line.next, before.routers[line.to].sent, sent_after[sent.size])
   }
 }
 
-spec fn Network.surplus_between(self, there: Int, back: Int) -> Bool {
-  if not (0 <= there < @channels.size and 0 <= back < @channels.size) { return false }
-  (a, b) = (@channels[there], @channels[back])
-  a.from < @routers.size
-    and b.from < @routers.size
-    and has_surplus(@routers[a.from].sent, a.next, @routers[b.from].sent, b.next)
-}
+// Along a path, what one channel loses the next one gains, so only the two ends count.
+proof fn delivery_shifts_surplus(before: Network, after: Network, input: Int, path: [Size]) {
+  require is_delivery(before, after, input) and before.is_steady_path(path)
+  claim after.is_steady_path(path)
+  claim after.surplus(path) - before.surplus(path)
+    >= moved(before, after, before.channels[path[0]].from)
+      - moved(before, after, before.channels[path[path.size - 1]].to)
 
-proof fn delivery_keeps_lock(before: Network, after: Network, input: Int, out: Int) {
-  require is_delivery(before, after, input) and before.is_locked(out)
-  claim after.is_locked(out)
-
-  spec reader = before.channels[input].to
-  if reader == before.channels[out].from {
-    reading_keeps_surplus(before, after, input, out, out + 1)
-  } else if reader == before.channels[out].to {
-    reading_keeps_surplus(before, after, input, out + 1, out)
+  delivery_shifts_share(before, after, input, path[path.size - 1])
+  if path.size > 1 {
+    delivery_shifts_surplus(before, after, input, path[..path.size - 1])
   }
 }
 
+// A loop's two ends are the same router.
 proof fn delivery_keeps_locks(before: Network, after: Network, input: Int) {
   require is_delivery(before, after, input)
   claim after.keeps_locks_of(before)
 
-  prove every out: Int {
-    if before.is_locked(out) { after.is_locked(out) }
+  prove every path: List<Size> {
+    if before.is_locked(path) { after.is_locked(path) }
   } by {
-    if before.is_locked(out) { delivery_keeps_lock(before, after, input, out) }
+    if before.is_locked(path) { delivery_shifts_surplus(before, after, input, path) }
   }
+}
+
+proof fn surplus_needs_unread_update(network: Network, path: [Size]) {
+  require network.surplus(path) > 0 and every channel in path { network.is_steady(channel) }
+  claim any channel in network.channels {
+    channel.from < network.routers.size and channel.next < network.routers[channel.from].sent.size
+  }
+
+  if network.share_of(path[path.size - 1]) <= 0 {
+    surplus_needs_unread_update(network, path[..path.size - 1])
+  }
+}
+
+proof fn unread_steps_lead_to_last(sent: [Sent], next: Int) {
+  require 1 <= next <= sent.size
+  claim (sent[next - 1].update.number + unread_steps(sent, next) - last_number(sent)) % 64 == 0
+
+  if next < sent.size { unread_steps_lead_to_last(sent[..sent.size - 1], next) }
+}
+
+spec fn Network.number_at(self, id: Size) -> Number {
+  if id < @routers.size { last_number(@routers[id].sent) } else { 0 }
+}
+
+// Apart from whole laps, a path's surplus is how far its first router is ahead of its last.
+proof fn surplus_is_whole_laps(network: Network, path: [Size]) {
+  require network.is_steady_path(path)
+  claim (
+    network.surplus(path) - network.number_at(network.channels[path[0]].from)
+      + network.number_at(network.channels[path[path.size - 1]].to)
+  ) % 64 == 0
+
+  spec last = network.channels[path[path.size - 1]]
+  unread_steps_lead_to_last(network.routers[last.from].sent, last.next)
+  if path.size > 1 { surplus_is_whole_laps(network, path[..path.size - 1]) }
 }
