@@ -32,7 +32,8 @@
 - Of two updates that were sent in the same tick, a router first reads the one whose line was listed
   first. A copy that's repeated after a reboot counts as sent when the neighbor took it.
 - Queues have no size limit, and nothing is lost on a line except by a reboot.
-- A locked run is still undecided until a router on a locked line has been right round a circle.
+- A locked run is still undecided until a router on a locked loop has been right round a circle,
+  and for a loop of more than two, until each of its routers has taken a new copy.
 - An update in a circle is traced back along the way that it really came, to where it first had that
   number. So a copy whose bits were flipped and flipped back is still "the original".
 - A storm that the script itself ends shows in the chart, but no circle is printed for it.

@@ -63,17 +63,18 @@ the number after that one. On the circle it acts like any other router.
 ## The verdicts
 
 - **drained:** every queue was empty at some tick, at or after the script's last event.
-- **ENDLESS:** the run ended with a *locked* line, where the updates waiting between two neighbors run
-  at least a whole lap ahead of them. src/lock.stet explains why that can't drain. The circle shown
-  is the latest that one of the two went round. Where there are more than three numbers, later laps
-  may skip some of them.
+- **ENDLESS:** the run ended with a *locked* loop of routers, where the updates waiting on the way
+  round run at least a whole lap ahead of them. src/lock.stet explains why that can't drain. The loop
+  is usually two neighbors, but numbers can also chase each other round a ring, in queues that stay
+  small. The circle shown is the latest that one of the loop's routers went round. Where there are
+  more than three numbers, later laps may skip some of them.
 - **overloaded:** plain numbers drained, but ended more than a refresh interval after the queues
   were last empty.
 - **undecided:** time ran out first.
 
 ## What's proved
 
-- A run is called endless only if it ended with a locked line. A network with a locked line still has
+- A run is called endless only if it ended with a locked loop. A network with a locked loop still has
   an update waiting after any number of further ticks, unless a new event intervenes.
 - Each update in an endless run's circle beats the one before it, and the first beats the last. They
   are consecutive entries in one router's record of what it has held.

@@ -137,6 +137,26 @@ pub fn spread(count: Size) -> List<Case> {
   })
 }
 
+// Rings with a few early flips of the high bits. Some set off a chase, which locks no single line.
+pub fn rings(count: Size) -> List<Case> {
+  var rng = random.new(1980)
+  List.filled_by(count, _ => Case {
+    is_ring: true,
+    count: 5 + rng.below(4),
+    extra_links: List.filled_by(rng.below(2), _ => (1 + rng.below(10), 1 + rng.below(10))),
+    source_line: (rng.below(10), rng.below(64)),
+    lifetime_line: none,
+    faults: List.filled_by<(When, Fault)>(
+      3 + rng.below(4),
+      _ => (
+        When { era: :opening, offset: 1 + rng.below(4) },
+        :flip(rng.below(10), List.filled_by(1 + rng.below(3), _ => 3 + rng.below(3))),
+      ),
+    ),
+    spare_ticks: rng.below(50),
+  })
+}
+
 fn draw_when(edit rng: random.Rng) -> When {
   When { era: Era.all[rng.below(1 + rng.below(5))], offset: 1 + rng.below(1 + rng.below(12)) }
 }

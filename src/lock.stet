@@ -92,7 +92,7 @@ pub spec fn Network.has_lock(self, lock: Lock) -> Bool {
     and lock.laps * 64 == @surplus(lock.channels)
 }
 
-// The locked lines.
+// The locked lines, or if there are none, a longer loop that's locked.
 pub fn Network.locks(self) -> List<Lock> {
   claim every lock in result { @has_lock(lock) }
 
@@ -101,7 +101,29 @@ pub fn Network.locks(self) -> List<Lock> {
     if @lock_on([2 * line, 2 * line + 1]) is some(lock) { locks.push(lock) }
   }
 
+  if locks.is_empty() and @lock_on(@loop_with_surplus()) is some(lock) { locks.push(lock) }
   locks
+}
+
+// Three numbers can chase each other round a ring for ever, and never crowd onto one line. This
+// proposes such a loop's channels, or else none at all, and `lock_on` decides.
+fn Network.loop_with_surplus(self) -> List<Size> {
+  var steady = List<Size>(), edges = List<(Int, Int)>(), costs = List<i32>()
+  for index, channel in @channels {
+    // The search is quadratic on a long line, so it keeps to the routers that a flood has reached.
+    if @routers[channel.from].sent.size == 1 { continue }
+    steps = @measure_channel(index) else continue
+    steady.push(index)
+    edges.push((channel.from, channel.to))
+    costs.push(i32(-min(steps, i32.max_value())))
+  }
+
+  lines = graph.Network.from_edges(@routers.size, edges) else panic("channels join real routers")
+  _ = lines.bellman_ford(List.filled_by(@routers.size, id => id), costs) catch cycle {
+    return cycle.edges.map(edge => steady[edge])
+  }
+
+  []
 }
 
 fn Network.lock_on(self, path: [Size]) -> Lock? {

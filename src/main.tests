@@ -57,6 +57,23 @@ test "an endless run shows its circle" with scenarios {
   })
 }
 
+// 8 spreads one way round from router 1, with 40 behind it, and then 44.
+const chase_script =
+  "network ring 12\nsource 1 44\nat 1 flip 1 2 5\nat 1 flip 2 2\nat 5 flip 3 0 0\n"
+
+test "three numbers that chase each other round a ring are endless too" with scenarios {
+  with_tool(() => {
+    expect run_command("run - -t 30", input: chase_script).stdout.contains("""
+      circle: ENDLESS, and proven so. Router 1 last went round this circle:
+          tick 19  #44 beats #40   4 ahead  101100, the original
+          tick 25  #8 beats #44   28 ahead  001000, damaged in 1 at tick 1
+          tick 26  #40 beats #8   32 ahead  101000, damaged in 2 at tick 1
+        The updates waiting on a loop of 12 routers, through 1, 12 and 11, run 1 whole lap ahead of them.
+        Each one that they take is passed on round the loop, so they can never catch up.
+      """)
+  })
+}
+
 test "a storm isn't blamed on an equal copy that never spread" with scenarios {
   bystander = each("-a 'at 1 flip MIT 2'", "-a 'link x y' -a 'at 1 flip x 2'")
   with_tool(() => {

@@ -212,14 +212,14 @@ test "all three schemes' runs agree with the model" (case: Case, when: When, pic
   expect_agreement(case.with_storm(when, pick))
 }
 
-const spread_size = 400
+fn samples() -> List<Case> { cases.spread(400) + cases.rings(400) }
 
 test "so do an even spread of runs" {
-  for case in cases.spread(spread_size) { expect_agreement(case) }
+  for case in samples() { expect_agreement(case) }
 }
 
 test "the spread has each kind of run" {
-  runs = cases.spread(spread_size).flat_map(case => run_all(case))
+  runs = samples().flat_map(case => run_all(case))
   expect runs.any(run => run.ending() is :overloaded(_))
   expect runs.any(run => run.ending() is :drained(_) and not run.letters.is_empty())
   expect runs.any(run => run.ending() is :busy and run.now > run.case.last_fault() + 200)
@@ -234,12 +234,7 @@ test "the spread has each kind of run" {
   )
 }
 
-test "a run that's called endless stays busy in the model, which took its circle's updates" (
-  calm: Case,
-  when: When,
-  pick: Pick,
-) {
-  case = calm.with_storm(when, pick)
+fn expect_real_storms(case: Case) {
   trials = trial.run_all(script.parse(case.text()), case.limit())
   var models = run_all(case)
   for index, edit model in models {
@@ -263,12 +258,34 @@ test "a run that's called endless stays busy in the model, which took its circle
   }
 }
 
+test "a run that's called endless stays busy in the model, which took its circle's updates" (
+  calm: Case,
+  when: When,
+  pick: Pick,
+) {
+  expect_real_storms(calm.with_storm(when, pick))
+}
+
+test "so does each in the spread" {
+  for case in samples() { expect_real_storms(case) }
+}
+
+// Of the two schemes that have a circle.
+fn late_verdicts(case: Case) -> List<trial.Verdict> {
+  trial.run_all(script.parse(case.text()), case.last_fault() + 288)[..2].map(run => run.verdict)
+}
+
 test "given time, a run on a circle either drains or is proven endless" (
   calm: Case,
   when: When,
   pick: Pick,
 ) {
-  case = calm.with_storm(when, pick)
-  trials = trial.run_all(script.parse(case.text()), case.last_fault() + 288)
-  expect trials[0].verdict is not :out_of_time and trials[1].verdict is not :out_of_time
+  expect not late_verdicts(calm).has(:out_of_time)
+  expect not late_verdicts(calm.with_storm(when, pick)).has(:out_of_time)
+}
+
+test "that goes for the spread too, where some storms lock no single line" {
+  verdicts = samples().flat_map(case => late_verdicts(case))
+  expect not verdicts.has(:out_of_time)
+  expect verdicts.count(each => each is :endless(storm) and storm.lock.routers.size > 2) >= 5
 }

@@ -2,6 +2,7 @@
 // that can befall them. Nothing in it is random.
 part lock, proofs/lock
 
+import graph
 import ./numbering { Bit, Number, Scheme }
 import ./router { Role, Rules, Tick, Update }
 import ./topology { RouterId, Topology }

@@ -1,6 +1,6 @@
 // Words the results for a visitor.
 import unicode
-import ./network { Network, Sent }
+import ./network { Lock, Network, Sent }
 import ./numbering
 import ./script { Script }
 import ./storm { Storm }
@@ -108,14 +108,26 @@ fn storm_lines(names: [Text], network: Network, found: Storm) -> List<Text> {
     replaced = entry.update
   }
 
-  (a, b) = (names[found.lock.routers[0]], names[found.lock.routers[1]])
-  laps = found.lock.laps.with_noun("whole lap", "whole laps")
   ["ENDLESS, and proven so. Router {names[found.router]} last went round this circle:"]
     + unicode.format_table(rows, [:left, :left, :right]).lines().map(row => "  {row}")
-    + [
+    + lock_lines(names, found.lock)
+}
+
+fn lock_lines(names: [Text], lock: Lock) -> List<Text> {
+  (a, b) = (names[lock.routers[0]], names[lock.routers[1]])
+  laps = lock.laps.with_noun("whole lap", "whole laps")
+  if lock.routers.size == 2 {
+    return [
       "The updates waiting between {a} and {b} run {laps} ahead of those two routers.",
       "Each one that they take is sent back again, so they can never catch up.",
     ]
+  }
+
+  place = "a loop of {lock.routers.size.with_commas()} routers, through {a}, {b} and {names[lock.routers[2]]}"
+  [
+    "The updates waiting on {place}, run {laps} ahead of them.",
+    "Each one that they take is passed on round the loop, so they can never catch up.",
+  ]
 }
 
 fn origin(names: [Text], network: Network, arrival: Sent) -> Text {
