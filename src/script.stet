@@ -6,13 +6,18 @@ import ./topology { RouterId, Shape, Topology }
 
 pub data Event { tick: Tick, action: Action }
 
-pub data Script {
-  topology: Topology,
-  source: RouterId = 0,
-  number: Number = 0,  // of the update that every router holds at the start
-  lifetime: Lifetime = 160,
-  events: List<Event> = [],  // by tick, and within a tick as they were written
+pub type Script {
+  pub readonly topology: Topology,
+  pub readonly source: RouterId = 0,
+  pub readonly number: Number = 0,  // of the update that every router holds at the start
+  pub readonly lifetime: Lifetime = 160,
+  pub readonly events: List<Event> = [],
 }
+  // A run takes the events in order from tick 1, so one that was out of place would never happen.
+  claim every event in @events { event.tick >= 1 }
+  claim every later in 0..@events.size {
+    every earlier in 0..later { @events[earlier].tick <= @events[later].tick }
+  }
 
 pub table Mistake | advice: Str {
   unknown_word    | "a line begins with network, link, source, lifetime or at"
@@ -33,22 +38,38 @@ pub table Mistake | advice: Str {
 pub type ScriptError = bad_line(line_number: Int, line: Text, mistake: Mistake) | no_network
 
 pub fn parse(text: Str) -> Script fails ScriptError {
-  var script = Script { topology: Topology() }
+  var script = Script { topology: Topology() }, written = List<Event>()
   for index, line in text.lines() {
     (statement, _) = line.cut('#')
-    script.add_statement(statement.words().list()) catch mistake {
+    script.add_statement(statement.words().list(), edit written) catch mistake {
       fail ScriptError.bad_line(index + 1, line, mistake)
     }
   }
 
   if script.topology.names.is_empty() { fail ScriptError.no_network }
-  script.events.sort_by(event => event.tick)
+  script.schedule(written)
   script
 }
 
-pub fn Script.last_tick(self) -> Tick { @events.last()?.tick else 0 }
+fn Script.schedule(edit self, written: [Event]) {
+  proved require every event in written { event.tick >= 1 }
 
-fn Script.add_statement(edit self, words: [Str]) {
+  claim is_permutation(@events, written)
+
+  // Within a tick, they stay in the order written.
+  claim keeps_ties(@events, written, (a, b) => a.tick < b.tick)
+
+  @events = written.sorted_by(event => event.tick)
+}
+
+pub fn Script.last_tick(self) -> Tick {
+  claim every event in @events { event.tick <= result }
+  claim result == 0 or any event in @events { event.tick == result }
+
+  @events.last()?.tick else 0
+}
+
+fn Script.add_statement(edit self, words: [Str], edit written: List<Event>) {
   match words {
     [] => {}
     ["network", ..] => {
@@ -70,7 +91,7 @@ fn Script.add_statement(edit self, words: [Str]) {
     ["lifetime", ..] => fail Mistake.bad_lifetime
     ["at", when, ..] => {
       tick = parse_between(when, 1, 1 << 32) else fail Mistake.bad_tick
-      @events.push(Event { tick, action: @parse_action(words[2..]) })
+      written.push(Event { tick, action: @parse_action(words[2..]) })
     }
     ["at"] => fail Mistake.bad_tick
     else => fail Mistake.unknown_word

@@ -18,6 +18,15 @@ test "a limit can't cut off an event" {
   expect trials_of("link a b\nat 50 reboot all", 50).size == 3
 }
 
+test "a remedy counts wherever it's written, even in the run's last tick" {
+  storm = "source a 44\nat 1 flip b 2 5\nat 1 flip b 5\nat 1 flip b 2"
+  cured = "link a b\nat 50 reboot all\n{storm}"
+  expect trials_of("link a b\n{storm}", 50)[0].verdict is :endless(_)
+  expect trials_of(cured, 49) fails LimitTooEarly { last_event: 50 }
+  expect trials_of(cured, 50)[0].verdict == :out_of_time
+  expect trials_of(cured, 52)[0].verdict == :drained(52)
+}
+
 test "the spans cover every tick" {
   spans = trials_of("network star 4\nat 4 send", 11)[0].spans
   expect spans.map(span => (span.first, span.last, span.peak))
