@@ -1,6 +1,6 @@
 // The simulated network: routers that follow the rules, the queues between them, and the faults
 // that can befall them. Nothing in it is random.
-part lock, proofs/lock
+part faults, lock, proofs/lock
 
 import graph
 import ./numbering { Bit, Number, Scheme }
@@ -12,6 +12,8 @@ pub type Action =
   | flip(RouterId, List<Bit>)  // a router's copy is damaged, and it floods the result
   | reboot(RouterId)
   | reboot_all
+
+pub data Event { tick: Tick, action: Action }
 
 // How a router came by a copy. One that it read is at `index` in the neighbor's own record.
 // A storm keeps millions of these, so they're small. A record that outgrew a u32 would take 200 GB.
@@ -38,7 +40,11 @@ pub type Network {
   channels: List<Channel>,  // a line's two directions are side by side
   source: RouterId,
   news: Size = 0,
+  pub readonly faced: ProofOnly<List<Event>> = proof_only([]),  // all that `apply` has done to it
 }
+  claim every method {
+    @rules == old @rules and @source == old @source and @routers.size == old @routers.size
+  }
 
 pub fn Router.held(self) -> Update? {
   if @has_copy { @sent.last()?.update } else { none }
@@ -72,9 +78,16 @@ pub fn Network.new(rules: Rules, topology: Topology, source: RouterId, number: N
 // update.
 pub fn Network.tick(edit self, actions: [Action]) {
   claim if actions.is_empty() { @keeps_locks_of(old self) }
+  claim @now == old @now + 1
+  claim @faced == old @faced + actions.map(action => Event { tick: @now, action })
 
   @now += 1
-  for action in actions { @apply(action) }
+  for done, action in actions {
+    invariant @faced == old @faced + actions[..done].map(each => Event { tick: @now, action: each })
+
+    @apply(action)
+  }
+
   @run_timers()
   for id in 0..@routers.size {
     invariant if actions.is_empty() { @keeps_locks_of(old self) }
@@ -84,11 +97,20 @@ pub fn Network.tick(edit self, actions: [Action]) {
 }
 
 fn Network.apply(edit self, action: Action) {
+  claim @faced == old @faced + [Event { tick: @now, action }]
+  claim @shows_effect_of(action, old self)
+
+  @faced = proof_only(@faced + [Event { tick: @now, action }])
   match action {
     :send => @announce_news()
     :flip(id, bits) => @damage(id, bits)
     :reboot(id) => @reboot(id)
-    :reboot_all => for id in 0..@routers.size { @reboot(id) }
+    :reboot_all => for id in 0..@routers.size {
+      invariant every done in 0..id { @has_restarted(done, old self) }
+      invariant id > @source or @news == old @news
+
+      @reboot(id)
+    }
   }
 }
 
@@ -103,18 +125,29 @@ fn Network.issue(edit self) {
 }
 
 fn Network.damage(edit self, id: RouterId, bits: [Bit]) {
+  claim @has_flipped(id, bits, old self) and @changes_only(id, old self)
+
   var update = @routers[id].held() else {
     @missed_flips.push((@now, id))
     return
   }
 
-  for bit in bits { update.number = numbering.flip(update.number, bit) }
+  spec intact = update
+  for done, bit in bits {
+    invariant update == Update { ..intact, number: flipped(intact.number, bits[..done]) }
+
+    update.number = numbering.flip(update.number, bit)
+  }
+
   @routers[id].flood(Sent { update, tick: @now, cause: :damaged })
 }
 
 // The router loses its copy, and all that's waiting on its lines in either direction. As the lines
 // come back up, each neighbor repeats the copy that it holds.
 fn Network.reboot(edit self, id: RouterId) {
+  claim @has_restarted(id, old self) and @changes_only(id, old self)
+  claim id == @source or @news == old @news
+
   @routers[id].has_copy = false
   for input in @routers[id].inputs {
     neighbor = @routers[@channels[input].from]

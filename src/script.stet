@@ -1,10 +1,8 @@
 // Reads a visitor's script: the network, and what happens to it when.
-import ./network { Action }
+import ./network { Action, Event }
 import ./numbering { Bit, Number }
 import ./router { Lifetime, Tick }
 import ./topology { RouterId, Shape, Topology }
-
-pub data Event { tick: Tick, action: Action }
 
 pub type Script {
   pub readonly topology: Topology,

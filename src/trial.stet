@@ -1,5 +1,5 @@
 // Plays a script under each scheme, and judges how it went.
-import ./network { Action, Network }
+import ./network { Action, Event, Network }
 import ./numbering { Scheme }
 import ./router { Rules, Tick }
 import ./script { Script }
@@ -23,9 +23,25 @@ pub data Trial {
   up_to_date_since: Tick?,  // from when every router has had the latest news
 }
 
+// The run went on to the limit under this scheme, and met each of the script's events once, in
+// order and at its tick, and no others. So no event is left that could have changed the verdict.
+pub spec fn Trial.is_run_of(self, script: Script, scheme: Scheme, limit: Tick) -> Bool {
+  @network.rules == Rules { scheme, lifetime: script.lifetime }
+    and @network.now == limit
+    and @network.faced == script.events
+}
+
 // A run is called endless only if it ended with a locked loop, and the circle shown is a real one.
 pub spec fn Trial.is_honest(self) -> Bool {
   if @verdict is :endless(found) { found.is_true_of(@network) } else { true }
+}
+
+pub spec fn is_fair_comparison(trials: [Trial], script: Script, limit: Tick) -> Bool {
+  trials.size == 3
+    and trials[0].is_run_of(script, :circle, limit)
+    and trials[1].is_run_of(script, :lollipop, limit)
+    and trials[2].is_run_of(script, :plain, limit)
+    and every trial in trials { trial.is_honest() }
 }
 
 pub type LimitTooEarly { pub last_event: Tick }
@@ -36,10 +52,8 @@ pub fn default_limit(script: Script) -> Tick {
 }
 
 pub fn run_all(script: Script, limit: Tick) -> List<Trial> {
-  claim fails == (script.last_tick() > limit)
-  claim if succeeds {
-    result.size == 3 and every trial in result { trial.is_honest() }
-  }
+  claim fails == any event in script.events { event.tick > limit }
+  claim if succeeds { is_fair_comparison(result, script, limit) }
 
   // An event that was cut off might have changed any verdict.
   if script.last_tick() > limit { fail LimitTooEarly { last_event: script.last_tick() } }
@@ -47,20 +61,19 @@ pub fn run_all(script: Script, limit: Tick) -> List<Trial> {
 }
 
 fn run(script: Script, scheme: Scheme, limit: Tick) -> Trial {
-  claim result.is_honest()
+  proved require every event in script.events { event.tick <= limit }
+  claim result.is_run_of(script, scheme, limit) and result.is_honest()
 
   rules = Rules { scheme, lifetime: script.lifetime }
   var network = Network(rules, script.topology, script.source, script.number)
   var spans = List<Span>(), next_event: Size = 0
   var drained_at: Tick? = none, last_empty: Tick = 0, up_to_date_since: Tick? = 0
-  for tick in 1..=limit {
-    var actions = List<Action>()
-    while script.events.get(next_event) is some(event) and event.tick == tick {
-      actions.push(event.action)
-      next_event += 1
-    }
+  for tick in 1..limit + 1 {
+    invariant network.rules == rules and network.now == tick - 1
+    invariant is_first_from(script.events, next_event, tick)
+    invariant network.faced == script.events[..next_event]
 
-    network.tick(actions)
+    network.tick(take_actions(script, edit next_event, tick))
     waiting = network.waiting()
     record(edit spans, limit.ceil_div(max_spans), tick, waiting)
     if waiting == 0 { last_empty = tick }
@@ -71,6 +84,32 @@ fn run(script: Script, scheme: Scheme, limit: Tick) -> Trial {
 
   verdict = judge(network, drained_at, last_empty)
   Trial { network, spans, verdict, up_to_date_since }
+}
+
+// The events from this index on are those that come at this tick or later.
+spec fn is_first_from(events: [Event], index: Size, tick: Int) -> Bool {
+  index <= events.size and every i, event in events { (i >= index) == (event.tick >= tick) }
+}
+
+// Returns a tick's actions, and moves `next_event` past them.
+fn take_actions(script: Script, edit next_event: Size, tick: Tick) -> List<Action> {
+  proved require is_first_from(script.events, next_event, tick)
+  claim is_first_from(script.events, next_event, tick + 1)
+  claim script.events[..next_event]
+    == script.events[..old next_event] + result.map(action => Event { tick, action })
+
+  var actions = List<Action>()
+  while script.events.get(next_event) is some(event) and event.tick == tick {
+    invariant next_event == old next_event + actions.size and next_event <= script.events.size
+    invariant every i, action in actions {
+      script.events[old next_event + i] == Event { tick, action }
+    }
+
+    actions.push(event.action)
+    next_event += 1
+  }
+
+  actions
 }
 
 fn judge(network: Network, drained_at: Tick?, last_empty: Tick) -> Verdict {
