@@ -1,6 +1,6 @@
 // The simulated network: routers that follow the rules, the queues between them, and the faults
 // that can befall them. Nothing in it is random.
-part faults, lock, proofs/lock
+part faults, lock, record, proofs/lock
 
 import graph
 import ./numbering { Bit, Number, Scheme }
@@ -42,8 +42,9 @@ pub type Network {
   news: Size = 0,
   pub readonly faced: ProofOnly<List<Event>> = proof_only([]),  // all that `apply` has done to it
 }
+  claim every id, each in @routers { each.is_lawful(@rules, @faced, id, @now) }
   claim every method {
-    @rules == old @rules and @source == old @source and @routers.size == old @routers.size
+    @rules == old @rules and @source == old @source and @extends(old self)
   }
 
 pub fn Router.held(self) -> Update? {
@@ -125,6 +126,7 @@ fn Network.issue(edit self) {
 }
 
 fn Network.damage(edit self, id: RouterId, bits: [Bit]) {
+  proved require has_flip(@faced, id, @now)
   claim @has_flipped(id, bits, old self) and @changes_only(id, old self)
 
   var update = @routers[id].held() else {
@@ -145,6 +147,7 @@ fn Network.damage(edit self, id: RouterId, bits: [Bit]) {
 // The router loses its copy, and all that's waiting on its lines in either direction. As the lines
 // come back up, each neighbor repeats the copy that it holds.
 fn Network.reboot(edit self, id: RouterId) {
+  proved require @faced.last() is some(event) and event.tick == @now and reboots(event.action, id)
   claim @has_restarted(id, old self) and @changes_only(id, old self)
   claim id == @source or @news == old @news
 

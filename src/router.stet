@@ -31,6 +31,12 @@ pub fn Rules.beats(self, challenger: Update, holder: Update) -> Bool {
 }
 
 pub fn Rules.has_expired(self, update: Update, now: Tick) -> Bool {
+  // Only plain numbers age, and only a flush dies before its lifetime is up.
+  claim if @scheme is not :plain { not result }
+  claim if @scheme is :plain and not update.is_flush {
+    result == (update.issued_at + @lifetime <= now)
+  }
+
   lifetime = if update.is_flush { @lifetime / 4 } else { @lifetime }
   @scheme is :plain and now - update.issued_at >= lifetime
 }
