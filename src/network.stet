@@ -62,6 +62,9 @@ fn opposite(channel: Size) -> Size {
 
 // A quiet network, in which every router holds the source's update with this number.
 pub fn Network.new(rules: Rules, topology: Topology, source: RouterId, number: Number) -> Network {
+  claim result.source == source and result.routers.size == topology.names.size
+  claim every each in result.routers { each.held()?.number == number }
+
   first = Sent { update: Update { number, news: 0, issued_at: 0 }, tick: 0, cause: :held_at_start }
   var routers = List.filled(topology.names.size, Router { sent: [first] })
   var channels = List<Channel>()
@@ -210,7 +213,15 @@ fn Network.queue_size(self, channel: Channel) -> Size {
 }
 
 // How many updates have been sent and not yet read, in the whole network.
-pub fn Network.waiting(self) -> Int { @channels.sum(channel => @queue_size(channel)) }
+pub spec fn Network.unread(self) -> Int {
+  @channels.sum(channel => (@routers.get(channel.from)?.sent.size else 0) - channel.next)
+}
+
+pub fn Network.waiting(self) -> Int {
+  claim result == @unread() and result >= 0
+
+  @channels.sum(channel => @queue_size(channel))
+}
 
 // How many routers hold the source's latest news.
 pub fn Network.up_to_date(self) -> Int {

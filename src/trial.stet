@@ -1,4 +1,6 @@
 // Plays a script under each scheme, and judges how it went.
+part replay
+
 import ./network { Action, Event, Network }
 import ./numbering { Scheme }
 import ./router { Rules, Tick }
@@ -31,6 +33,15 @@ pub spec fn Trial.is_run_of(self, script: Script, scheme: Scheme, limit: Tick) -
     and @network.faced == script.events
 }
 
+// The results are those of the script's own network, source and starting number.
+pub spec fn Trial.is_accurate(self, script: Script) -> Bool {
+  (scheme, limit) = (@network.rules.scheme, @network.now)
+  replay(script, scheme, limit) is some(replayed)
+    and identical(replayed, @network)
+    and is_chart_of(@spans, script, scheme, limit)
+    and @verdict.fits_queues(script, scheme, limit)
+}
+
 // A run is called endless only if it ended with a locked loop, and the circle shown is a real one.
 pub spec fn Trial.is_honest(self) -> Bool {
   if @verdict is :endless(found) { found.is_true_of(@network) } else { true }
@@ -41,7 +52,7 @@ pub spec fn is_fair_comparison(trials: [Trial], script: Script, limit: Tick) -> 
     and trials[0].is_run_of(script, :circle, limit)
     and trials[1].is_run_of(script, :lollipop, limit)
     and trials[2].is_run_of(script, :plain, limit)
-    and every trial in trials { trial.is_honest() }
+    and every trial in trials { trial.is_honest() and trial.is_accurate(script) }
 }
 
 pub type LimitTooEarly { pub last_event: Tick }
@@ -63,6 +74,7 @@ pub fn run_all(script: Script, limit: Tick) -> List<Trial> {
 fn run(script: Script, scheme: Scheme, limit: Tick) -> Trial {
   proved require every event in script.events { event.tick <= limit }
   claim result.is_run_of(script, scheme, limit) and result.is_honest()
+  claim result.is_accurate(script)
 
   rules = Rules { scheme, lifetime: script.lifetime }
   var network = Network(rules, script.topology, script.source, script.number)
@@ -72,9 +84,20 @@ fn run(script: Script, scheme: Scheme, limit: Tick) -> Trial {
     invariant network.rules == rules and network.now == tick - 1
     invariant is_first_from(script.events, next_event, tick)
     invariant network.faced == script.events[..next_event]
+    invariant replay(script, scheme, tick - 1) is some(replayed) and identical(replayed, network)
+    invariant is_chart_of(spans, script, scheme, tick - 1)
+    invariant last_empty < tick and is_busy(script, scheme, last_empty + 1, tick - 1)
+    invariant if drained_at is some(lull) {
+      lull < tick
+        and is_first_lull(script, scheme, lull)
+        and waiting_after(script, scheme, last_empty) == 0
+    } else {
+      is_busy(script, scheme, settled(script), tick - 1)
+    }
 
     network.tick(take_actions(script, edit next_event, tick))
     waiting = network.waiting()
+    prove waiting == waiting_after(script, scheme, tick)
     record(edit spans, limit.ceil_div(max_spans), tick, waiting)
     if waiting == 0 { last_empty = tick }
     if drained_at is none and waiting == 0 and tick >= script.last_tick() { drained_at = tick }
@@ -94,6 +117,7 @@ spec fn is_first_from(events: [Event], index: Size, tick: Int) -> Bool {
 // Returns a tick's actions, and moves `next_event` past them.
 fn take_actions(script: Script, edit next_event: Size, tick: Tick) -> List<Action> {
   proved require is_first_from(script.events, next_event, tick)
+  claim result == actions_at(script.events, tick)
   claim is_first_from(script.events, next_event, tick + 1)
   claim script.events[..next_event]
     == script.events[..old next_event] + result.map(action => Event { tick, action })
@@ -101,6 +125,7 @@ fn take_actions(script: Script, edit next_event: Size, tick: Tick) -> List<Actio
   var actions = List<Action>()
   while script.events.get(next_event) is some(event) and event.tick == tick {
     invariant next_event == old next_event + actions.size and next_event <= script.events.size
+    invariant actions == actions_at(script.events[..next_event], tick)
     invariant every i, action in actions {
       script.events[old next_event + i] == Event { tick, action }
     }

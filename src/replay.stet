@@ -1,0 +1,69 @@
+// What a run's chart and verdict have to be true of: the script's own network, played from the
+// start.
+part of trial
+
+// These two are optional only because a proof doesn't know that code returns.
+fn start_of(script: Script, scheme: Scheme) -> Network? {
+  Network(
+    Rules { scheme, lifetime: script.lifetime },
+    script.topology,
+    script.source,
+    script.number,
+  )
+}
+
+fn after_tick(network: Network, actions: [Action]) -> Network? {
+  var later = copy network
+  later.tick(actions)
+  later
+}
+
+spec fn actions_at(events: [Event], tick: Int) -> [Action] {
+  events.filter(event => event.tick == tick).map(event => event.action)
+}
+
+pub spec fn replay(script: Script, scheme: Scheme, ticks: Int) -> Network? {
+  if ticks <= 0 { return start_of(script, scheme) }
+  after_tick(try replay(script, scheme, ticks - 1), actions_at(script.events, ticks))
+}
+
+spec fn waiting_after(script: Script, scheme: Scheme, tick: Int) -> Int {
+  if replay(script, scheme, tick) is some(network) { network.unread() } else { -1 }
+}
+
+spec fn Span.is_true_of(self, script: Script, scheme: Scheme) -> Bool {
+  (every tick in @first..=@last { waiting_after(script, scheme, tick) <= @peak })
+    and any tick in @first..=@last { waiting_after(script, scheme, tick) == @peak }
+}
+
+// The spans cover these ticks with no gap or overlap, and each has its true peak.
+pub spec fn is_chart_of(spans: [Span], script: Script, scheme: Scheme, ticks: Int) -> Bool {
+  if spans.is_empty() { return ticks == 0 }
+  spans[0].first == 1
+    and spans[spans.size - 1].last == ticks
+    and (every i in 1..spans.size { spans[i].first == spans[i - 1].last + 1 })
+    and every span in spans { span.is_true_of(script, scheme) }
+}
+
+spec fn is_busy(script: Script, scheme: Scheme, first: Int, last: Int) -> Bool {
+  every tick in first..=last { waiting_after(script, scheme, tick) > 0 }
+}
+
+// The first tick that can count as drained.
+spec fn settled(script: Script) -> Int { script.events.last()?.tick else 1 }
+
+spec fn is_first_lull(script: Script, scheme: Scheme, tick: Int) -> Bool {
+  tick >= settled(script)
+    and is_busy(script, scheme, settled(script), tick - 1)
+    and waiting_after(script, scheme, tick) == 0
+}
+
+pub spec fn Verdict.fits_queues(self, script: Script, scheme: Scheme, limit: Tick) -> Bool {
+  match self {
+    :drained(tick) => tick <= limit and is_first_lull(script, scheme, tick)
+    :overloaded(tick) => tick < limit
+      and waiting_after(script, scheme, tick) == 0
+      and is_busy(script, scheme, tick + 1, limit)
+    :endless(_) | :out_of_time => is_busy(script, scheme, settled(script), limit)
+  }
+}
