@@ -9,8 +9,13 @@ import ./trial { Trial }
 const bar_cells = 14
 const part_cells: List<Text> = ["", "▏", "▎", "▍", "▌", "▋", "▊", "▉"]
 
-// `trials` has a run of `script` for each scheme.
 pub fn compare(script: Script, trials: [Trial]) -> Text {
+  // The heading says that all three faced one script, and ENDLESS says that it's proven.
+  proved require trials.size > 0 and trial.is_fair_comparison(trials, script, trials[0].network.now)
+  claim result.ends_with(
+    "\n{outcome(script, trials[0])}\n{outcome(script, trials[1])}\n{outcome(script, trials[2])}"
+  )
+
   topology = script.topology
   ticks = trials[0].network.now.with_noun("tick", "ticks")
   routers = topology.names.size.with_noun("router", "routers")
@@ -50,6 +55,11 @@ fn bar(value: Int, highest: Int) -> Text {
 }
 
 fn outcome(script: Script, run: Trial) -> Text {
+  claim result.starts_with("{run.network.rules.scheme.name}: ENDLESS")
+    == (run.verdict is :endless(_))
+  claim result.starts_with("{run.network.rules.scheme.name}: undecided")
+    == (run.verdict is :out_of_time)
+
   network = run.network
   waiting = network.waiting().with_noun("update", "updates")
   var lines: List<Text> = match run.verdict {
@@ -95,9 +105,23 @@ fn news_line(run: Trial) -> Text {
   }
 }
 
-fn storm_lines(names: [Text], network: Network, found: Storm) -> List<Text> {
-  var rows = List<List<Text>>(), replaced = found.circle[found.circle.size - 1].update
-  for entry in found.circle {
+// The row gives an entry's tick and number, and the number before it on the circle.
+spec fn is_row_of(row: [Text], circle: [Sent], index: Int) -> Bool {
+  entry = circle.get(index) else return false
+  beaten = circle[if index == 0 { circle.size - 1 } else { index - 1 }]
+  row.size >= 2
+    and row[0] == "tick {entry.tick}"
+    and row[1] == "#{entry.update.number} beats #{beaten.update.number}"
+}
+
+fn circle_rows(names: [Text], network: Network, circle: [Sent]) -> List<List<Text>> {
+  claim result.size == circle.size and every i, row in result { is_row_of(row, circle, i) }
+
+  var rows = List<List<Text>>(), replaced = circle[circle.size - 1].update
+  for done, entry in circle {
+    invariant replaced == circle[if done == 0 { circle.size - 1 } else { done - 1 }].update
+    invariant rows.size == done and every i, row in rows { is_row_of(row, circle, i) }
+
     rows.push([
       "tick {entry.tick}",
       "#{entry.update.number} beats #{replaced.number}",
@@ -108,6 +132,11 @@ fn storm_lines(names: [Text], network: Network, found: Storm) -> List<Text> {
     replaced = entry.update
   }
 
+  rows
+}
+
+fn storm_lines(names: [Text], network: Network, found: Storm) -> List<Text> {
+  rows = circle_rows(names, network, found.circle)
   ["ENDLESS, and proven so. Router {names[found.router]} last went round this circle:"]
     + unicode.format_table(rows, [:left, :left, :right]).lines().map(row => "  {row}")
     + lock_lines(names, found.lock)
