@@ -1,5 +1,8 @@
 // These tests run the real main on a simulated machine.
 import server/scenarios { CommandResult, run_command }
+import ./cases { Case, Pick, When }
+import ./model
+import ./screen
 
 const reboot_script = "network ring 5\nsource 1 20\nat 2 reboot 1\n"
 
@@ -54,6 +57,13 @@ test "an endless run shows its circle" with scenarios {
           tick 9  #40 beats #8   32 ahead  101000, damaged in b at tick 1
         The updates waiting between a and b run 1 whole lap ahead of those two routers.
       """)
+  })
+}
+
+test "three rounds of flips put a line three laps ahead" with scenarios {
+  input = storm_script + "at 1 flip b 2 5\nat 1 flip b 5\nat 1 flip b 2\n".repeat(2)
+  with_tool(() => {
+    expect run_command("run -", input: input).stdout.count("between a and b run 3 whole laps") == 2
   })
 }
 
@@ -174,6 +184,33 @@ test "watching shows each number that a router takes" with scenarios {
       All three schemes
       """)
   })
+}
+
+fn expect_true_output(case: Case, watched: Scheme) {
+  ticks = if case.spare_ticks is none { "" } else { " --ticks {case.limit()}" }
+  answered = run_command("run - --watch {watched.name}{ticks}", input: case.text())
+  expect answered.exit_code == 0 and answered.stderr == ""
+  runs = model.run_all(case)
+  screen.expect_true_of(answered.stdout, runs, runs[Int(watched)])
+}
+
+test "all that a visitor reads is true of the model" (
+  case: Case,
+  when: When,
+  pick: Pick,
+  watched: Scheme,
+) with scenarios {
+  with_tool(() => {
+    expect_true_output(case, watched)
+    expect_true_output(case.with_storm(when, pick), watched)
+  })
+}
+
+test "and so it is for an even spread of scripts" with scenarios {
+  set_time_limit(120s)
+  with_tool(
+    () => for index, case in model.samples() { expect_true_output(case, Scheme.all[index % 3]) }
+  )
 }
 
 test "mistakes are refused" with scenarios {

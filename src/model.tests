@@ -4,13 +4,25 @@ import ./cases { Case, Fault, Pick, When }
 import ./script
 import ./trial
 
-data Message { number: Int, news: Int, age: Int = 0, is_flush: Bool = false }
-data Letter { message: Message, from: Int, to: Int, line: Int, sent: Int }
+pub data Message {
+  number: Int,
+  news: Int,
+  age: Int = 0,
+  is_flush: Bool = false,
+  trail: List<(Int, Text)> = [],  // each number that it has had, and how it got that
+}
 
-type Way = read | issued | damaged
-data Taking { router: Int, tick: Int, message: Message, way: Way }
+pub fn Message.origin(self) -> Text {
+  @trail.first_where(((number, _)) => number == @number)?.1
+    else panic("it got its number somewhere")
+}
 
-data Model {
+pub data Letter { message: Message, from: Int, to: Int, line: Int, sent: Int }
+
+pub type Way = read | issued | damaged
+pub data Taking { router: Int, tick: Int, message: Message, way: Way }
+
+pub data Model {
   scheme: Text,
   case: Case,
   links: List<(Int, Int)>,
@@ -26,6 +38,8 @@ data Model {
   missing: List<Int> = [0],             // and of routers without the latest news
 }
 
+pub fn Model.are_linked(self, a: Int, b: Int) -> Bool { @links.has((a, b)) or @links.has((b, a)) }
+
 fn Model.is_newer(self, a: Message, b: Message) -> Bool {
   (n, m) = (a.number, b.number)
   if @scheme == "plain" { return (n, a.is_flush) > (m, b.is_flush) }
@@ -38,7 +52,12 @@ fn Model.is_dead(self, message: Message) -> Bool {
     and message.age >= if message.is_flush { @case.life() / 4 } else { @case.life() }
 }
 
-fn Model.hold(edit self, name: Int, message: Message, way: Way) {
+fn Model.hold(edit self, name: Int, take message: Message, way: Way) {
+  if way is not :read {
+    verb = if way is :issued { "issued by" } else { "damaged in" }
+    message.trail.push((message.number, "{verb} {@case.names()[name]} at tick {@now}"))
+  }
+
   @copies[name] = message
   @taken_at[name] = @now
   @history.push(Taking { router: name, tick: @now, message, way })
@@ -144,15 +163,16 @@ fn Model.tick(edit self) {
 }
 
 // The case's run under each scheme.
-fn run_all(case: Case) -> List<Model> {
+pub fn run_all(case: Case) -> List<Model> {
   routers = case.names().size
+  original = Message { number: case.start(), news: 0, trail: [(case.start(), "the original")] }
   ["circle", "lollipop", "plain"].map(scheme => {
     var model = Model {
       scheme,
       case,
       links: case.links(),
       source: case.source(),
-      copies: List.filled<Message?>(routers, Message { number: case.start(), news: 0 }),
+      copies: List.filled<Message?>(routers, original),
       taken_at: List.filled(routers, 0),
     }
 
@@ -161,9 +181,9 @@ fn run_all(case: Case) -> List<Model> {
   })
 }
 
-type Ending = drained(Int) | overloaded(Int) | busy
+pub type Ending = drained(Int) | overloaded(Int) | busy
 
-fn Model.ending(self) -> Ending {
+pub fn Model.ending(self) -> Ending {
   settled = max(@case.last_fault(), 1)
   lull = @waiting[settled..].find(0) else return :busy
   last_empty = @waiting.find_last_where(size => size == 0) else panic("there was a lull")
@@ -174,7 +194,7 @@ fn Model.ending(self) -> Ending {
   }
 }
 
-fn Model.up_to_date_since(self) -> Int? {
+pub fn Model.up_to_date_since(self) -> Int? {
   last_gap = @missing.find_last_where(count => count > 0) else return 0
   if last_gap == @now { none } else { last_gap + 1 }
 }
@@ -212,7 +232,7 @@ test "all three schemes' runs agree with the model" (case: Case, when: When, pic
   expect_agreement(case.with_storm(when, pick))
 }
 
-fn samples() -> List<Case> { cases.spread(400) + cases.rings(400) }
+pub fn samples() -> List<Case> { cases.spread(400) + cases.rings(400) }
 
 test "so do an even spread of runs" {
   for case in samples() { expect_agreement(case) }
