@@ -86,16 +86,10 @@ pub fn Network.tick(edit self, actions: [Action]) {
   claim @faced == old @faced + actions.map(action => Event { tick: @now, action })
 
   @now += 1
-  for done, action in actions {
-    invariant @faced == old @faced + actions[..done].map(each => Event { tick: @now, action: each })
-
-    @apply(action)
-  }
+  for action in actions { @apply(action) }
 
   @run_timers()
   for id in 0..@routers.size {
-    invariant if actions.is_empty() { @keeps_locks_of(old self) }
-
     if @oldest_input(id) is some(channel) { @deliver(channel) }
   }
 }
@@ -110,7 +104,6 @@ fn Network.apply(edit self, action: Action) {
     :flip(id, bits) => @damage(id, bits)
     :reboot(id) => @reboot(id)
     :reboot_all => for id in 0..@routers.size {
-      invariant every done in 0..id { @has_restarted(done, old self) }
       invariant id > @source or @news == old @news
 
       @reboot(id)

@@ -120,7 +120,6 @@ fn circle_rows(names: [Text], network: Network, circle: [Sent]) -> List<List<Tex
   var rows = List<List<Text>>(), replaced = circle[circle.size - 1].update
   for done, entry in circle {
     invariant replaced == circle[if done == 0 { circle.size - 1 } else { done - 1 }].update
-    invariant rows.size == done and every i, row in rows { is_row_of(row, circle, i) }
 
     rows.push([
       "tick {entry.tick}",

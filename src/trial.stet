@@ -82,8 +82,11 @@ fn run(script: Script, scheme: Scheme, limit: Tick) -> Trial {
   var drained_at: Tick? = none, last_empty: Tick = 0, up_to_date_since: Tick? = 0
   for tick in 1..limit + 1 {
     invariant network.rules == rules and network.now == tick - 1
+
+    // The network has faced just the events from before this tick.
     invariant is_first_from(script.events, next_event, tick)
     invariant network.faced == script.events[..next_event]
+
     invariant replay(script, scheme, tick - 1) is some(replayed) and identical(replayed, network)
     invariant is_chart_of(spans, script, scheme, tick - 1)
     invariant last_empty < tick and is_busy(script, scheme, last_empty + 1, tick - 1)
@@ -124,12 +127,6 @@ fn take_actions(script: Script, edit next_event: Size, tick: Tick) -> List<Actio
 
   var actions = List<Action>()
   while script.events.get(next_event) is some(event) and event.tick == tick {
-    invariant next_event == old next_event + actions.size and next_event <= script.events.size
-    invariant actions == actions_at(script.events[..next_event], tick)
-    invariant every i, action in actions {
-      script.events[old next_event + i] == Event { tick, action }
-    }
-
     actions.push(event.action)
     next_event += 1
   }

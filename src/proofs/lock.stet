@@ -84,6 +84,7 @@ proof fn delivery_shifts_share(before: Network, after: Network, input: Int, chan
     // The update that was read takes its steps out of the queue.
     first_unread_step(sent, line.next)
   } else if sent_after.size > sent.size {
+    // The sender moved, and sent those same steps on.
     sending_adds_steps(sent, line.next, before.routers[line.to].sent, sent_after[sent.size])
   }
 }
