@@ -53,6 +53,8 @@ pub fn Scheme.beats(self, challenger: Number, holder: Number) -> Bool {
 
 // Flips one of the six bits that all schemes have. The lollipop's sign isn't among them.
 pub fn flip(number: Number, bit: Bit) -> Number {
+  claim ((result + 64) ^ (number + 64)) == 1 << bit
+
   if number < 0 { ((number + 64) ^ (1 << bit)) - 64 } else { number ^ (1 << bit) }
 }
 

@@ -22,6 +22,9 @@ pub data Rules { scheme: Scheme, lifetime: Lifetime }
 
 pub fn Rules.beats(self, challenger: Update, holder: Update) -> Bool {
   claim if @scheme is not :plain { result == @scheme.beats(challenger.number, holder.number) }
+  claim if @scheme is :plain {
+    result == ((challenger.number, challenger.is_flush) > (holder.number, holder.is_flush))
+  }
 
   if @scheme is :plain and challenger.number == holder.number {
     challenger.is_flush and not holder.is_flush
