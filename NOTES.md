@@ -17,7 +17,7 @@
 1. A circle that I'm shown is real. Its updates were in this run, and each beats the one before it,
    as the first beats the last, under that scheme's comparison.
 2. If I'm told that a run is endless, its queues would never empty, however long I waited. Running
-   out of time is never enough.
+   out of time is never enough, and none of the script's events is still to come.
 3. All three schemes face the same faults, at the same routers and ticks.
 4. Unless it's damaged, rebooted or aged out, a router's copy gives way only to one that beats it.
 5. Plain numbers never go round in a circle, and nor does the straight starting run.
@@ -27,6 +27,8 @@
 - A source that reboots has new news, which it issues at once.
 - News that comes while the source's flush lasts goes out when it starts again. A router that holds
   a flush counts as missing the news.
+- Queues and news are counted at the end of each tick, so a rebooted router that gets its copy back
+  in the same tick never counts as missing the news.
 - A flip at a router that holds no copy does nothing, and the report says so for that scheme.
 - A flip doesn't change an update's news or its age, or move it on or off the straight run.
 - Of two updates that were sent in the same tick, a router first reads the one whose line was listed

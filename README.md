@@ -74,22 +74,45 @@ the number after that one. On the circle it acts like any other router.
 
 ## What's proved
 
-- A run is called endless only if it ended with a locked loop. A network with a locked loop still has
-  an update waiting after any number of further ticks, unless a new event intervenes.
-- Each update in an endless run's circle beats the one before it, and the first beats the last. They
-  are consecutive entries in one router's record of what it has held.
+These hold for every script once it has been read, and every run that finishes.
+
+- **The same faults.** The report is made from one run for each scheme. Each starts from the script's
+  network, and meets every event once, at its tick and in order, and no others. A flip changes just
+  those bits of that router's copy, or is noted as missed. A reboot wipes that router's copy, and
+  `reboot all` wipes every one. A limit is refused exactly when it would cut off an event.
+- **ENDLESS means endless.** A scheme's verdict begins with that word only if its script is over and
+  it ended with a locked loop. A network with a locked loop still has an update waiting after any
+  number of further ticks, unless a new event intervenes.
+- **The circle is real.** Each of its updates beats the one before it, and the first beats the last.
+  They are consecutive entries in the record of a router on the locked loop. Each gets a row with its
+  tick, its number and the number that it beats. Laying those rows out as a table is only tested.
+- **A copy gives way only to one that beats it,** all through every router's record. The exceptions
+  are a flip at that router in that tick, a reboot of it in or after the tick when it took the copy,
+  and a plain number's age. A router is only left with no copy by a reboot or by age.
+- **The queue sizes are the run's own.** The peaks that are worked out for the chart cover every tick
+  once, and each is the most updates that were waiting after one of its ticks. A drained run's tick
+  is the first with empty queues from the last event on, and an overloaded run's is the last.
 - On the circle, the comparison is the ARPANET's. Of two different numbers, exactly one wins.
 - Plain numbers can't form a circle, even with flushes, and no circle includes a number from the
   lollipop's straight run.
-- The rule for reading an update replaces a router's copy only with one that beats it.
 
 ## What's only tested
 
-- That all three schemes get the script's events at the right routers and ticks, and that the
-  routers' copies, the queue sizes and the other verdicts are right. Generated scripts are compared
-  with a separate, slow model.
+Generated scripts are run through the command, and each line that it prints is checked against a
+separate, slow model (src/model.tests and src/screen.tests). They have 1 to 10 routers that needn't
+be connected, up to 12 events as late as tick 306, and the default lifetime or one of up to 240.
+That covers:
+
+- Reading a script, and wiring its lines into queues. Mistakes, and shapes other than lines and
+  rings, have fixed examples.
+- Which update a router reads next, what a reboot does to the queues, and the source's timers.
+- Where drained ends and overloaded begins.
+- Who has the latest news, and since when.
+- Where a circle's updates began. It's only proved that the search gives a router that came by such
+  an update without reading it.
+- The printed chart, the circle's table, `--watch` and the rest of the wording. The printed number of
+  laps has fixed examples.
 - That storms are found: given time, generated runs on a circle all drain or are proven endless.
-- Reading scripts, and printing the results, including a circle's ticks and where its updates began.
 
 A run keeps every copy that any router takes, so a storm's memory grows with routers times ticks.
 10,000 routers take about 2 seconds and 600 MB for 1,000 ticks.
