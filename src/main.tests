@@ -92,6 +92,24 @@ test "a storm isn't blamed on an equal copy that never spread" with scenarios {
   })
 }
 
+// These flips take a 0 at router a to 20, to 42 and back to 0.
+const late_storm = "at 250 flip a 2 4\nat 250 flip a 1 2 3 4 5\nat 250 flip a 1 3 5\n"
+
+test "a new storm isn't blamed on a cured one, or on a lap of healthy updates" with scenarios {
+  cured_storm = storm_script + "at 20 reboot all\n"
+  healthy_lap = "link a b\n" + List.filled_by(64, i => "at {3 * i + 1} send\n").join("")
+  input = each(cured_storm, healthy_lap) + late_storm
+  with_tool(() => {
+    expect run_command("run - -t 252", input: input).stdout.contains("circle: undecided")
+
+    output = run_command("run - -t 253", input: input).stdout
+    expect output.contains("circle: ENDLESS")
+    for row in ["251  #20 beats #0", "252  #42 beats #20", "253  #0 beats #42"] {
+      expect output.contains(row)
+    }
+  })
+}
+
 test "a run that only reaches its limit isn't called endless" with scenarios {
   with_tool(() => {
     output = run_command("run - -t 50", input: "network line 99\nat 1 send").stdout
