@@ -92,6 +92,17 @@ pub spec fn Network.has_lock(self, lock: Lock) -> Bool {
     and lock.laps * 64 == @surplus(lock.channels)
 }
 
+// The update has been sent on this channel, and not yet read.
+spec fn Network.is_unread(self, update: Update, channel: Int) -> Bool {
+  Channel { from, next, .. } = @channels.get(channel) else return false
+  sender = @routers.get(from) else return false
+  any i in next..sender.sent.size { sender.sent[i].update == update }
+}
+
+pub spec fn Network.is_waiting_on(self, lock: Lock, update: Update) -> Bool {
+  any channel in lock.channels { @is_unread(update, channel) }
+}
+
 // The locked lines, or if there are none, a longer loop that's locked.
 pub fn Network.locks(self) -> List<Lock> {
   claim every lock in result { @has_lock(lock) }

@@ -268,6 +268,12 @@ fn expect_real_storms(case: Case) {
           and each.tick == entry.tick
           and each.message.number == later.number
       )
+      expect model.letters.any(
+        letter => storm.lock.routers.has(letter.from)
+          and storm.lock.routers.has(letter.to)
+          and letter.message.number == later.number
+          and letter.message.news == entry.update.news
+      )
       earlier = later
     }
 
@@ -278,7 +284,7 @@ fn expect_real_storms(case: Case) {
   }
 }
 
-test "a run that's called endless stays busy in the model, which took its circle's updates" (
+test "a run that's called endless stays busy in the model, where its circle is still waiting" (
   calm: Case,
   when: When,
   pick: Pick,

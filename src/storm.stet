@@ -24,6 +24,7 @@ pub spec fn Storm.is_true_of(self, network: Network) -> Bool {
     and is_circle(network.rules, @circle)
     and @router < network.routers.size
     and is_part_of(@circle, network.routers[@router].sent)
+    and every entry in @circle { network.is_waiting_on(@lock, entry.update) }
 }
 
 pub fn find(network: Network) -> Storm? {
