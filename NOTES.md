@@ -15,7 +15,8 @@
 
 ## Rules that must always hold
 1. A circle that I'm shown is real. Its updates were in this run, and each beats the one before it,
-   as the first beats the last, under that scheme's comparison.
+   as the first beats the last, under that scheme's comparison. It belongs to the storm that's going
+   on, so all of its updates are still waiting.
 2. If I'm told that a run is endless, its queues would never empty, however long I waited. Running
    out of time is never enough, and none of the script's events is still to come.
 3. All three schemes face the same faults, at the same routers and ticks.
@@ -34,8 +35,10 @@
 - Of two updates that were sent in the same tick, a router first reads the one whose line was listed
   first. A copy that's repeated after a reboot counts as sent when the neighbor took it.
 - Queues have no size limit, and nothing is lost on a line except by a reboot.
-- A locked run is still undecided until a router on a locked loop has been right round a circle,
-  and for a loop of more than two, until each of its routers has taken a new copy.
+- A locked run is still undecided until a router on a locked loop has been right round a circle
+  whose updates all still wait there, and for a loop of more than two, until each of its routers has
+  taken a new copy. So just after an update drops out of a storm, it can be undecided for a while,
+  although a lower `--ticks` proved it endless.
 - An update in a circle is traced back along the way that it really came, to where it first had that
   number. So a copy whose bits were flipped and flipped back is still "the original".
 - A storm that the script itself ends shows in the chart, but no circle is printed for it.

@@ -66,8 +66,9 @@ the number after that one. On the circle it acts like any other router.
 - **ENDLESS:** the run ended with a *locked* loop of routers, where the updates waiting on the way
   round run at least a whole lap ahead of them. src/lock.stet explains why that can't drain. The loop
   is usually two neighbors, but numbers can also chase each other round a ring, in queues that stay
-  small. The circle shown is the latest that one of the loop's routers went round. Where there are
-  more than three numbers, later laps may skip some of them.
+  small. The circle shown is the latest that one of the loop's routers went round, and all of its
+  updates are still waiting on the loop. Where a storm has more than three updates, later laps may
+  skip some of those, or take others in their place.
 - **overloaded:** plain numbers drained, but ended more than a refresh interval after the queues
   were last empty.
 - **undecided:** time ran out first.
@@ -84,8 +85,9 @@ These hold for every script once it has been read, and every run that finishes.
   it ended with a locked loop. A network with a locked loop still has an update waiting after any
   number of further ticks, unless a new event intervenes.
 - **The circle is real.** Each of its updates beats the one before it, and the first beats the last.
-  They are consecutive entries in the record of a router on the locked loop. Each gets a row with its
-  tick, its number and the number that it beats. Laying those rows out as a table is only tested.
+  They are consecutive entries in the record of a router on the locked loop, and each is still waiting
+  on that loop when the run ends. Each gets a row with its tick, its number and the number that it
+  beats. Putting those rows in the report, as a table, is only tested.
 - **A copy gives way only to one that beats it,** all through every router's record. The exceptions
   are a flip at that router in that tick, a reboot of it in or after the tick when it took the copy,
   and a plain number's age. A router is only left with no copy by a reboot or by age.

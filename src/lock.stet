@@ -103,6 +103,15 @@ pub spec fn Network.is_waiting_on(self, lock: Lock, update: Update) -> Bool {
   any channel in lock.channels { @is_unread(update, channel) }
 }
 
+pub fn Network.carries(self, lock: Lock, update: Update) -> Bool {
+  claim result == @is_waiting_on(lock, update)
+
+  lock.channels.any(channel => {
+    Channel { from, next, .. } = @channels[channel]
+    @routers[from].sent[next..].any(entry => entry.update == update)
+  })
+}
+
 // The locked lines, or if there are none, a longer loop that's locked.
 pub fn Network.locks(self) -> List<Lock> {
   claim every lock in result { @has_lock(lock) }

@@ -1,5 +1,5 @@
 // Finds the evidence for an endless run: a locked loop, and a circle of updates that one of its
-// routers has been round.
+// routers has been round, and that are all still waiting on it.
 import ./network { Lock, Network, Sent }
 import ./router { Rules }
 import ./topology { RouterId }
@@ -32,7 +32,10 @@ pub fn find(network: Network) -> Storm? {
 
   for lock in network.locks() {
     for router in lock.routers {
-      if latest_circle(network.rules, network.routers[router].sent) is some(circle) {
+      circle = latest_circle(network.rules, network.routers[router].sent) else continue
+
+      // The latest circle may be older than this storm, such as one that a reboot has cured.
+      if circle.all(entry => network.carries(lock, entry.update)) {
         return Storm { lock, router, circle }
       }
     }
