@@ -27,7 +27,7 @@ This is part of what `play 1980` prints:
         tick 299  #8 beats #44   28 ahead  001000, damaged in HARV at tick 5
 
 It exits with 0 whatever the verdicts, with 2 for a mistake in the command or the script, and with
-3 if its output was lost.
+3 if its output was lost (101 for `--help`). A closed pipe, as in `| head`, ends it quietly with 141.
 
 ## Scripts
 

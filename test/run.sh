@@ -14,6 +14,16 @@ code=0
 [ "$code" = 2 ]
 expect_text err 'no such file or folder'
 
+# Output that's lost to a full disk, and to a reader that has gone.
+code=0
+"$PROGRAM" play 1980 > /dev/full 2> err || code=$?
+[ "$code" = 3 ]
+expect_text err 'output was lost'
+
+{ "$PROGRAM" play 1980 --watch circle --ticks 90000 2> err || echo $? > code; } | true
+[ "$(cat code)" = 141 ]
+[ ! -s err ]
+
 # The examples in README.md.
 "$PROGRAM" list > out
 expect_text out 'off-and-on'
