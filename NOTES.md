@@ -12,6 +12,19 @@
   numbers. The real ARPANET did, but its three copies replaced each other before they could age.
 - **How big are the numbers?** Six bits, as on the ARPANET. The straight starting run lies outside
   those 64 values, so that a flipped bit damages a number in the same way under all three schemes.
+- **Must the circle itself last for ever, or only the storm?** Only the storm is proven to. The
+  circle's updates are all still going round when the run ends, but if the storm has others, some
+  may drop out later. The alternative is to say undecided until the circle can't change, which would
+  take longer runs and a new proof.
+- **Is a plain run that never drains overloaded?** It's undecided, and told to try a higher
+  `--ticks`, even where that can't help, as in `play 1980 --also 'lifetime 8'`. The alternative is to
+  call it overloaded one refresh interval after its last event. That would also blame the lifetime
+  for a burst of events whose backlog is about to drain.
+- **Should a visitor's network or time be capped?** The spec gives no limit, so sizes and ticks go up
+  to about four billion. `network mesh 100000` needs more memory than a machine has, and
+  `at 4294967296 send` takes minutes and gigabytes. A public terminal would want a cap on both, which
+  would also bound the search for locks. That's quadratic on a long flooded ring, and for a burst of
+  events at the hub of a large star.
 
 ## Rules that must always hold
 1. A circle that I'm shown is real. Its updates were in this run, and each beats the one before it,
@@ -26,8 +39,8 @@
 
 ## Other rules that a user would notice
 - A source that reboots has new news, which it issues at once.
-- News that comes while the source's flush lasts goes out when it starts again. A router that holds
-  a flush counts as missing the news.
+- News that comes while the source's flush lasts goes out when it starts again, or at once if a
+  flip has taken its flush below 63. A router that holds a flush counts as missing the news.
 - Queues and news are counted at the end of each tick, so a rebooted router that gets its copy back
   in the same tick never counts as missing the news.
 - A flip at a router that holds no copy does nothing, and the report says so for that scheme.

@@ -3,7 +3,7 @@
 A museum exhibit of routing floods. In 1980, three copies of one routing update, numbered 8, 40 and
 44, each looked newer than the last, and swamped the ARPANET. The command `floods` plays a script of
 flipped bits and reboots under three ways of numbering updates, charts their queues side by side,
-and prints any circle of updates that will go on for ever.
+and for a storm that can never end, prints the circle of updates that's going round in it.
 
     stet build && cp tmp/main tmp/floods && cd tmp
 
@@ -71,7 +71,8 @@ the number after that one. On the circle it acts like any other router.
   skip some of those, or take others in their place.
 - **overloaded:** plain numbers drained, but ended more than a refresh interval after the queues
   were last empty.
-- **undecided:** time ran out first.
+- **undecided:** time ran out first. With plain numbers, a higher limit may never help: if the
+  refreshes keep the queues busy from the last event on, it takes a longer `lifetime`.
 
 ## What's proved
 
@@ -110,11 +111,11 @@ That covers:
 - Which update a router reads next, what a reboot does to the queues, and the source's timers.
 - Where drained ends and overloaded begins.
 - Who has the latest news, and since when.
-- Where a circle's updates began. It's only proved that the search gives a router that came by such
-  an update without reading it.
+- Where a circle's updates began. That the router named came by such an update without reading it
+  is checked on every call.
 - The printed chart, the circle's table, `--watch` and the rest of the wording. The printed number of
   laps has fixed examples.
 - That storms are found: given time, generated runs on a circle all drain or are proven endless.
 
 A run keeps every copy that any router takes, so a storm's memory grows with routers times ticks.
-10,000 routers take about 2 seconds and 600 MB for 1,000 ticks.
+10,000 routers take a few seconds and 600 MB for 1,000 ticks.
