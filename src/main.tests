@@ -118,6 +118,18 @@ test "a run that only reaches its limit isn't called endless" with scenarios {
   })
 }
 
+test "plain numbers that refreshes keep busy are told to try a longer lifetime" with scenarios {
+  with_tool(() => {
+    output = run_command("play 1980 --also 'lifetime 8'").stdout
+    expect output.contains("plain: undecided.") and output.count("longer lifetime") == 1
+    expect output.contains("""
+      That doesn't settle anything. Try a higher --ticks.
+        If the source's refreshes keep the queues busy, try a longer lifetime.
+        The source refreshes its update every 4 ticks
+      """)
+  })
+}
+
 test "a refresh that's under way at the end isn't taken for a storm" with scenarios {
   with_tool(() => {
     expect run_command("run - -t 80", input: "link a b").stdout.ends_with("""
