@@ -243,6 +243,33 @@ test "and so it is for an even spread of scripts" with scenarios {
   )
 }
 
+// One paragraph for each scheme.
+fn verdicts(arguments: Str, input: Str) -> List<Text> {
+  answered = run_command(arguments, input: input)
+  expect answered.exit_code == 0
+  answered.stdout.split_text("\n\n").list().last_items(3).map(paragraph => Text(paragraph))
+}
+
+// Does what each undecided verdict suggests, and nothing else.
+fn expect_advice_to_help(case: Case) {
+  for index, verdict in verdicts("run - -t {case.limit()}", case.text()) {
+    if not verdict.contains("undecided") { continue }
+    ticks = case.limit() + if verdict.contains("a higher --ticks") { 300 } else { 0 }
+    lifetime = if verdict.contains("a longer lifetime") { 10_000 } else { case.life() }
+    retried = verdicts("run - -t {ticks} -a 'lifetime {lifetime}'", case.text())
+    expect not retried[index].contains("undecided")
+  }
+}
+
+test "a visitor who follows the advice gets a verdict" (case: Case) with scenarios {
+  with_tool(() => expect_advice_to_help(case))
+}
+
+test "the advice helps in an even spread of scripts too" with scenarios {
+  set_time_limit(120s)
+  with_tool(() => for case in cases.spread(200) { expect_advice_to_help(case) })
+}
+
 test "mistakes are refused" with scenarios {
   with_tool(() => {
     expect run_command("run x") == refusal("\"x\": no such file or folder")
