@@ -16,10 +16,6 @@
   circle's updates are all still going round when the run ends, but if the storm has others, some
   may drop out later. The alternative is to say undecided until the circle can't change, which would
   take longer runs and a new proof.
-- **Is a plain run that never drains overloaded?** It's undecided, and told to try a higher
-  `--ticks`, even where that can't help, as in `play 1980 --also 'lifetime 8'`. The alternative is to
-  call it overloaded one refresh interval after its last event. That would also blame the lifetime
-  for a burst of events whose backlog is about to drain.
 - **Should a visitor's network or time be capped?** The spec gives no limit, so sizes and ticks go up
   to about four billion. `network mesh 100000` needs more memory than a machine has, and
   `at 4294967296 send` takes minutes and gigabytes. A public terminal would want a cap on both, which
@@ -48,6 +44,9 @@
 - Of two updates that were sent in the same tick, a router first reads the one whose line was listed
   first. A copy that's repeated after a reboot counts as sent when the neighbor took it.
 - Queues have no size limit, and nothing is lost on a line except by a reboot.
+- A plain run whose queues never empty from its last event on is undecided, and not overloaded,
+  since the run can't settle it. Every undecided verdict for plain numbers, and no other, adds
+  "If the source's refreshes keep the queues busy, try a longer lifetime."
 - A locked run is still undecided until a router on a locked loop has been right round a circle
   whose updates all still wait there, and for a loop of more than two, until each of its routers has
   taken a new copy. So just after an update drops out of a storm, it can be undecided for a while,

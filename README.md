@@ -72,7 +72,8 @@ the number after that one. On the circle it acts like any other router.
 - **overloaded:** plain numbers drained, but ended more than a refresh interval after the queues
   were last empty.
 - **undecided:** time ran out first. With plain numbers, a higher limit may never help: if the
-  refreshes keep the queues busy from the last event on, it takes a longer `lifetime`.
+  refreshes keep the queues busy from the last event on, it takes a longer `lifetime`, as the report
+  says.
 
 ## What's proved
 

@@ -75,6 +75,10 @@ fn outcome(script: Script, run: Trial) -> Text {
     ]
   }
 
+  if run.verdict is :out_of_time and network.rules.scheme is :plain {
+    lines.push("If the source's refreshes keep the queues busy, try a longer lifetime.")
+  }
+
   if run.verdict is :drained(_) and network.waiting() > 0 {
     lines.push("The source's timer has sent more since, and the run ended with {waiting} waiting.")
   }

@@ -107,6 +107,10 @@ fn expect_outcome(lines: [Str], run: Model) {
   }
 
   if run.scheme == "plain" {
+    if run.ending() is :busy {
+      expected.push("If the source's refreshes keep the queues busy, try a longer lifetime.")
+    }
+
     interval = run.case.life() / 2
     expected.push(
       "The source refreshes its update every {interval} ticks, so that it doesn't age out."
