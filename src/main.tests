@@ -270,6 +270,13 @@ test "the advice helps in an even spread of scripts too" with scenarios {
   with_tool(() => for case in cases.spread(200) { expect_advice_to_help(case) })
 }
 
+test "a comment ends at a lone carriage return" with scenarios {
+  with_tool(() => {
+    expect run_command("run -", input: "network ring 4 # a ring\rat 5 send\r").stdout
+      .starts_with("All three schemes face one script: 1 event on 4 routers and 4 lines, for 300 ")
+  })
+}
+
 test "mistakes are refused" with scenarios {
   with_tool(() => {
     expect run_command("run x") == refusal("\"x\": no such file or folder")
