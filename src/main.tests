@@ -277,6 +277,44 @@ test "a comment ends at a lone carriage return" with scenarios {
   })
 }
 
+table Ending | characters: Str {
+  lf         | "\n"
+  crlf       | "\r\n"
+  cr         | "\r"
+}
+
+table Line        | words: Str         | events: Int {
+  empty           | ""                 | 0
+  comment         | "# Zürich"         | 0
+  event           | "at 1 send"        | 1
+  commented_event | "at 1 send # news" | 1
+}
+
+fn text_of(lines: [(Line, Ending)]) -> Text {
+  var text = ""
+  for (line, ending) in lines {
+    // Without a space between them, these two endings would be one CRLF.
+    if text.ends_with("\r") and line is :empty and ending is :lf { text.add(" ") }
+    text.add("{line.words}{ending.characters}")
+  }
+
+  text
+}
+
+test "every line is run and counted once, however it ends" (
+  written: List<(Line, Ending)>,
+  added: List<(Line, Ending)>,
+) with scenarios {
+  input = "link a b\n{text_of(written)}"
+  events = (written + added).sum(((line, _)) => line.events).with_noun("event", "events")
+  with_tool(() => {
+    expect run_command("run - -t 1 -a '{text_of(added)}'", input: input).stdout
+      .starts_with("All three schemes face one script: {events} on 2 routers")
+    expect run_command("run - -a '{text_of(added)}oops'", input: input).stderr
+      .starts_with("floods: line {written.size + added.size + 2} (oops): ")
+  })
+}
+
 test "mistakes are refused" with scenarios {
   with_tool(() => {
     expect run_command("run x") == refusal("\"x\": no such file or folder")
