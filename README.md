@@ -41,7 +41,8 @@ It exits with 0 whatever the verdicts, with 2 for a mistake in the command or th
 | `at 5 flip A 2 5` | Flips these bits (0 to 5) of the number that A holds, and A floods the damaged copy |
 | `at 5 reboot A` | A loses its copy and all that's waiting on its lines, and its neighbors repeat their copies. `reboot all` does every router at once |
 
-`#` begins a comment. Name a router in a `network` or `link` line before you use it.
+`#` begins a comment. Name a router in a `network` or `link` line before you use it. LF, CRLF and
+a lone CR each end one line, also where lines are counted for a mistake.
 
 ## The routers
 

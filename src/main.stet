@@ -49,7 +49,7 @@ fn answer(command: Command) -> Text {
 fn exhibit(name: Str) -> Text { exhibits.find(name) else fail NoExhibit { name } }
 
 fn with_additions(text: Str, options: Options) -> Text {
-  (text.lines().map(line => Text(line)) + options.also).join("\n") + "\n"
+  (script.lines_of(text) + options.also).join("\n") + "\n"
 }
 
 fn results(text: Str, options: Options) -> Text {

@@ -35,9 +35,14 @@ pub table Mistake | advice: Str {
 
 pub type ScriptError = bad_line(line_number: Int, line: Text, mistake: Mistake) | no_network
 
+// LF, CRLF and a lone CR each end one line.
+pub fn lines_of(text: Str) -> List<Text> {
+  text.replace("\r\n", "\n").replace("\r", "\n").lines().map(line => Text(line))
+}
+
 pub fn parse(text: Str) -> Script fails ScriptError {
   var script = Script { topology: Topology() }, written = List<Event>()
-  for index, line in text.lines() {
+  for index, line in lines_of(text) {
     (statement, _) = line.cut('#')
     script.add_statement(statement.words().list(), edit written) catch mistake {
       fail ScriptError.bad_line(index + 1, line, mistake)
