@@ -56,5 +56,6 @@
 - A storm that the script itself ends shows in the chart, but no circle is printed for it.
 - With no `--ticks`, a run lasts 200 ticks past its last event, rounded up to a hundred.
 - `--also` adds its lines at the script's end, and a later `source` or `lifetime` line wins.
+- A router's name has only A to Z in either case, digits, `-` and `_`, and isn't `all`.
 - A network needn't be connected. Routers that are cut off just miss the news.
 - `--watch` leaves out ticks in which no router took a number, and doesn't show copies being lost.

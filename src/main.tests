@@ -322,6 +322,9 @@ test "mistakes are refused" with scenarios {
     expect run_command("run -") == refusal("the script needs a network line or a link line")
     expect run_command("run -", input: "link a b\n at 0 send")
       == refusal("line 2 (at 0 send): a tick is a number from 1 to 4,294,967,296")
+    expect run_command("run -", input: "link Zürich Bern") == refusal(
+      "line 1 (link Zürich Bern): a router's name has only A to Z, digits, - and _, and isn't the word all"
+    )
     expect run_command("run reboot.txt -t 1")
       == refusal("--ticks would cut off the script's event at tick 2")
     expect run_command("run reboot.txt -t 0").exit_code == 2

@@ -23,7 +23,7 @@ pub table Mistake | advice: Str {
   bad_size        | "a size is a number from 1 to 4,294,967,295"
   late_network    | "a script has one network line at most, before any link"
   bad_link        | "write link ROUTER ROUTER"
-  bad_name        | "a router's name has only letters, digits, - and _, and isn't the word all"
+  bad_name        | "a router's name has only A to Z, digits, - and _, and isn't the word all"
   needless_link   | "a link joins two different routers that aren't linked yet"
   bad_source      | "write source ROUTER NUMBER, with a number from 0 to 63"
   bad_lifetime    | "a lifetime is a number of ticks from 4 to 4,294,967,296"
