@@ -1,26 +1,7 @@
 # Notes
 
 ## Open questions about the spec
-- **Whose updates are simulated?** Those of one router, the source. Updates from different routers
-  are never compared with each other, so one is enough to show the failure, and the others' routine
-  traffic would only blur the chart.
-- **What counts as proven endless?** A queue that grows for ever never repeats a state, so waiting
-  for a repeat would miss the worst storms. A run is called endless when it ends in a state that no
-  number of further ticks can drain. Its script must be over by then, so a time limit that would cut
-  off an event is refused.
-- **Do the two circular schemes age their updates?** No, since the spec gives aging only to plain
-  numbers. The real ARPANET did, but its three copies replaced each other before they could age.
-- **How big are the numbers?** Six bits, as on the ARPANET. The straight starting run lies outside
-  those 64 values, so that a flipped bit damages a number in the same way under all three schemes.
-- **Must the circle itself last for ever, or only the storm?** Only the storm is proven to. The
-  circle's updates are all still going round when the run ends, but if the storm has others, some
-  may drop out later. The alternative is to say undecided until the circle can't change, which would
-  take longer runs and a new proof.
-- **Should a visitor's network or time be capped?** The spec gives no limit, so sizes and ticks go up
-  to about four billion. `network mesh 100000` needs more memory than a machine has, and
-  `at 4294967296 send` takes minutes and gigabytes. A public terminal would want a cap on both, which
-  would also bound the search for locks. That's quadratic on a long flooded ring, and for a burst of
-  events at the hub of a large star.
+None.
 
 ## Rules that must always hold
 1. A circle that I'm shown is real. Its updates were in this run, and each beats the one before it,
@@ -32,8 +13,18 @@
 4. Unless it's damaged, rebooted or aged out, a router's copy gives way only to one that beats it.
 5. Plain numbers never go round in a circle, and nor does the straight starting run.
 6. The queue sizes that I'm shown are the ones that the routers had.
+7. A script is run whole or refused, and is never trimmed to fit a limit.
+8. No run goes beyond the limits, and that includes the time limit that the program chooses for me.
+   They are 1,000 routers, 5,000 lines, 1,000 events, none later than tick 9,800, and 10,000 ticks.
 
 ## Other rules that a user would notice
+- Only one router's updates are simulated: the source's.
+- Endless means that a run ended in a state that no number of further ticks can drain. It needn't
+  ever repeat a state.
+- Only the storm has to last for ever, and not the circle that's shown for it.
+- Only plain numbers age.
+- Numbers have six bits. The straight starting run lies outside those 64 values, so a flipped bit
+  damages a number in the same way under all three schemes.
 - A source that reboots has new news, which it issues at once.
 - News that comes while the source's flush lasts goes out when it starts again, or at once if a
   flip has taken its flush below 63. A router that holds a flush counts as missing the news.
@@ -55,6 +46,11 @@
   number. So a copy whose bits were flipped and flipped back is still "the original".
 - A storm that the script itself ends shows in the chart, but no circle is printed for it.
 - With no `--ticks`, a run lasts 200 ticks past its last event, rounded up to a hundred.
+- Anything beyond a limit is refused at once, however large, with exit 2 and nothing on standard
+  output. The message gives the limit, and for a script, the first line that goes over. If that line
+  has too many routers and too many lines, it gives the limit on routers.
+- A run of 10,000 ticks can't be made longer, so its undecided verdicts leave out "Try a higher
+  --ticks.", whether or not `--ticks` was given.
 - `--also` adds its lines at the script's end, and a later `source` or `lifetime` line wins.
 - A router's name has only A to Z in either case, digits, `-` and `_`, and isn't `all`.
 - A network needn't be connected. Routers that are cut off just miss the news.
