@@ -44,6 +44,14 @@ It exits with 0 whatever the verdicts, with 2 for a mistake in the command or th
 `#` begins a comment. Name a router in a `network` or `link` line before you use it. LF, CRLF and
 a lone CR each end one line, also where lines are counted for a mistake.
 
+## Limits
+
+- A network has at most 1,000 routers and 5,000 lines, counting its `network` and `link` lines
+  together. So `mesh 100` and `grid 40 25` run, and `mesh 101` doesn't.
+
+Anything beyond these is refused at once, with exit 2, and is never trimmed to fit. For a script,
+the message gives the first line that goes over, and the limit.
+
 ## The routers
 
 In each tick, the script's events happen in the order written, timers run, and each router reads

@@ -315,6 +315,17 @@ test "every line is run and counted once, however it ends" (
   })
 }
 
+test "a network beyond the limits is refused" with scenarios {
+  with_tool(() => {
+    expect run_command("run -", input: "network mesh 100000\n")
+      == refusal("line 1 (network mesh 100000): a network has at most 1,000 routers")
+    expect run_command("run -", input: "network mesh 101\n")
+      == refusal("line 1 (network mesh 101): a network has at most 5,000 lines")
+    expect run_command("run -", input: "network ring 1000\r\nlink 1 3\rlink 1 extra\n")
+      == refusal("line 3 (link 1 extra): a network has at most 1,000 routers")
+  })
+}
+
 test "mistakes are refused" with scenarios {
   with_tool(() => {
     expect run_command("run x") == refusal("\"x\": no such file or folder")

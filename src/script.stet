@@ -2,7 +2,7 @@
 import ./network { Action, Event }
 import ./numbering { Bit, Number }
 import ./router { Lifetime, Tick }
-import ./topology { RouterId, Shape, Topology }
+import ./topology { Count, RouterId, Shape, TooMany, Topology }
 
 pub type Script {
   pub readonly topology: Topology,
@@ -17,20 +17,22 @@ pub type Script {
     every earlier in 0..later { @events[earlier].tick <= @events[later].tick }
   }
 
-pub table Mistake | advice: Str {
-  unknown_word    | "a line begins with network, link, source, lifetime or at"
-  bad_network     | "a network is arpanet, line N, ring N, star N, mesh N or grid WIDTH HEIGHT"
-  bad_size        | "a size is a number from 1 to 4,294,967,295"
-  late_network    | "a script has one network line at most, before any link"
-  bad_link        | "write link ROUTER ROUTER"
-  bad_name        | "a router's name has only A to Z, digits, - and _, and isn't the word all"
-  needless_link   | "a link joins two different routers that aren't linked yet"
-  bad_source      | "write source ROUTER NUMBER, with a number from 0 to 63"
-  bad_lifetime    | "a lifetime is a number of ticks from 4 to 4,294,967,296"
-  bad_tick        | "a tick is a number from 1 to 4,294,967,296"
-  bad_event       | "after at TICK comes send, flip ROUTER BIT..., reboot ROUTER or reboot all"
-  bad_bit         | "the bits are numbered from 0 to 5, and are worth 1, 2, 4, 8, 16 and 32"
-  unknown_router  | "no network or link line above this one has that router"
+pub table Mistake  | advice: Str {
+  unknown_word     | "a line begins with network, link, source, lifetime or at"
+  bad_network      | "a network is arpanet, line N, ring N, star N, mesh N or grid WIDTH HEIGHT"
+  bad_size         | "a size is a number from 1 to 1,000"
+  too_many_routers | "a network has at most 1,000 routers"
+  too_many_links   | "a network has at most 5,000 lines"
+  late_network     | "a script has one network line at most, before any link"
+  bad_link         | "write link ROUTER ROUTER"
+  bad_name         | "a router's name has only A to Z, digits, - and _, and isn't the word all"
+  needless_link    | "a link joins two different routers that aren't linked yet"
+  bad_source       | "write source ROUTER NUMBER, with a number from 0 to 63"
+  bad_lifetime     | "a lifetime is a number of ticks from 4 to 4,294,967,296"
+  bad_tick         | "a tick is a number from 1 to 4,294,967,296"
+  bad_event        | "after at TICK comes send, flip ROUTER BIT..., reboot ROUTER or reboot all"
+  bad_bit          | "the bits are numbered from 0 to 5, and are worth 1, 2, 4, 8, 16 and 32"
+  unknown_router   | "no network or link line above this one has that router"
 }
 
 pub type ScriptError = bad_line(line_number: Int, line: Text, mistake: Mistake) | no_network
@@ -44,8 +46,12 @@ pub fn parse(text: Str) -> Script fails ScriptError {
   var script = Script { topology: Topology() }, written = List<Event>()
   for index, line in lines_of(text) {
     (statement, _) = line.cut('#')
-    script.add_statement(statement.words().list(), edit written) catch mistake {
-      fail ScriptError.bad_line(index + 1, line, mistake)
+    script.add_statement(statement.words().list(), edit written) catch e {
+      fail ScriptError.bad_line(index + 1, line, match e {
+        Mistake(mistake) => mistake
+        TooMany(:routers) => :too_many_routers
+        TooMany(:links) => :too_many_links
+      })
     }
   }
 
@@ -127,8 +133,14 @@ fn parse_shape(words: [Str]) -> Shape {
   }
 }
 
-fn parse_size(word: Str) -> u32 {
-  u32(parse_between(word, 1, u32.max_value()) else fail Mistake.bad_size)
+fn parse_size(word: Str) -> Count {
+  size = word.parse_int() catch e {
+    if e is :too_large and not word.starts_with("-") { fail Mistake.too_many_routers }
+    fail Mistake.bad_size
+  }
+
+  if size > topology.max_routers { fail Mistake.too_many_routers }
+  Count.of(size) else fail Mistake.bad_size
 }
 
 fn parse_bit(word: Str) -> Bit { parse_between(word, 0, 5) else fail Mistake.bad_bit }

@@ -41,7 +41,8 @@ test mistake_in {
   "network blob 3"               => :bad_network
   "network grid 3"               => :bad_network
   "network ring 0"               => :bad_size
-  "network ring 4294967296"      => :bad_size
+  "network ring x"               => :bad_size
+  "network ring 4294967296"      => :too_many_routers
   "link a b\nnetwork ring 3"     => :late_network
   "link a"                       => :bad_link
   "link a all"                   => :bad_name
@@ -61,3 +62,51 @@ test mistake_in {
 }
 
 expect parse("link a b\n\nat") fails :bad_line(3, "at", :bad_tick)
+
+expect mistake_in("network ring -99999999999999999999") == :bad_size
+
+test "a shape has too many routers, however large its size" {
+  shape = each("line", "ring", "star", "mesh", "grid 1", "grid 4294967295")
+  size = each("1001", "100000", "4294967295", "9223372036854775807", "99999999999999999999")
+  expect mistake_in("network {shape} {size}") == :too_many_routers
+}
+
+fn expect_whole_or_refused(text: Str, routers: Int, links: Int) {
+  if routers > 1000 {
+    expect mistake_in(text) == :too_many_routers
+  } else if links > 5000 {
+    expect mistake_in(text) == :too_many_links
+  } else {
+    built = parse(text).topology
+    expect built.names.size == routers and built.links.size == links
+  }
+}
+
+test "a shape is built whole if it's within the limits, and is otherwise refused" {
+  n = each(3, 25, 26, 100, 101, 143, 999, 1000, 1001)
+  expect_whole_or_refused("network line {n}", n, n - 1)
+  expect_whole_or_refused("network ring {n}", n, n)
+  expect_whole_or_refused("network star {n}", n, n - 1)
+  expect_whole_or_refused("network mesh {n}", n, n * (n - 1) / 2)
+  for width in [1, 7, 40, 1000] {
+    expect_whole_or_refused("network grid {width} {n}", width * n, 2 * width * n - width - n)
+  }
+}
+
+test "the routers of network and link lines count together" {
+  expect_whole_or_refused("network ring 998\nlink a b\nlink 1 a", 1000, 1000)
+  expect parse("network ring 999\nlink a b\nlink c d") fails :bad_line(2, _, :too_many_routers)
+  expect parse("network ring 1000\nlink 1 3\nlink a 1") fails :bad_line(3, _, :too_many_routers)
+}
+
+test "so do their lines, and a link that goes over both limits has too many routers" {
+  full = "network mesh 100\n" + List.filled_by(50, i => "link 1 x{i}\n").join("")
+  expect_whole_or_refused(full, 150, 5000)
+  expect parse(full + each("link x1 x2", "link a b")) fails :bad_line(52, _, :too_many_links)
+  expect parse(full + "link 1 2") fails :bad_line(52, _, :needless_link)
+
+  chords = List.filled_by(4000, i => "link {i / 4 + 1} {(i / 4 + i % 4 + 2) % 1000 + 1}\n")
+  fullest = "network ring 1000\n" + chords.join("")
+  expect_whole_or_refused(fullest, 1000, 5000)
+  expect parse(fullest + "link 1 extra") fails :bad_line(4002, _, :too_many_routers)
+}

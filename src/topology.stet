@@ -1,5 +1,8 @@
 // Which routers there are, and which pairs of them have a line between them.
 
+pub const max_routers = 1000
+const max_links = 5000
+
 // A router's position in its topology's names.
 pub type RouterId = Size
 
@@ -11,8 +14,19 @@ pub type Topology {
   ids: Map<Text, RouterId> = Map(),
   linked: Set<(RouterId, RouterId)> = Set(),  // with the lower id first
 }
+  claim @names.size <= 1000 and @links.size <= 5000
 
-pub type Shape = arpanet | line(u32) | ring(u32) | star(u32) | mesh(u32) | grid(u32, u32)
+pub type TooMany = routers | links
+
+pub type Count = Int where 1 <= it <= max_routers
+
+pub type Shape =
+  | arpanet
+  | line(Count)
+  | ring(Count)
+  | star(Count)
+  | mesh(Count)
+  | grid(Count, Count)
 
 // The ARPANET of December 1970. By 1980 it had about five times as many routers.
 const arpanet_links = """
@@ -35,8 +49,8 @@ pub fn Topology.of(shape: Shape) -> Topology {
     :ring(count) => topology.add_numbered(count, n => if n == count { [n - 1, 1] } else { [n - 1] })
     :star(count) => topology.add_numbered(count, _ => [1])
     :mesh(count) => topology.add_numbered(count, n => List.filled_by(n - 1, i => i + 1))
-    :grid(width, height) => for row in 0..Int(height) {
-      for column in 0..Int(width) {
+    :grid(width, height) => for row in 0..height {
+      for column in 0..width {
         n = row * width + column + 1
         _ = topology.add("{n}")
         if row > 0 { _ = topology.link("{n - width}", "{n}") }
@@ -49,8 +63,8 @@ pub fn Topology.of(shape: Shape) -> Topology {
 }
 
 // Adds routers 1 to `count`, and links each after the first to the earlier ones that it's given.
-fn Topology.add_numbered(edit self, count: u32, earlier_neighbors: fn(Int) -> List<Int>) {
-  for n in 1..=Int(count) {
+fn Topology.add_numbered(edit self, count: Count, earlier_neighbors: fn(Int) -> List<Int>) {
+  for n in 1..=count {
     _ = @add("{n}")
     if n == 1 { continue }
     for neighbor in earlier_neighbors(n) { _ = @link("{neighbor}", "{n}") }
@@ -61,6 +75,7 @@ pub fn Topology.find(self, name: Str) -> RouterId? { @ids.get(name) }
 
 fn Topology.add(edit self, name: Str) -> RouterId {
   if @find(name) is some(id) { return id }
+  if @names.size == max_routers { fail TooMany.routers }
   id = @names.size
   @ids[name] = id
   @names.push(name)
@@ -75,6 +90,7 @@ pub fn Topology.link(edit self, one: Str, other: Str) -> Bool {
   b = @add(other)
   pair = (min(a, b), max(a, b))
   if @linked.has(pair) { return false }
+  if @links.size == max_links { fail TooMany.links }
   @linked.add(pair)
   @links.push(Link { a, b })
   true

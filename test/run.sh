@@ -37,8 +37,8 @@ expect_text out 'circle: drained.'
 "$PROGRAM" run mine.txt > out
 expect_text out 'circle: ENDLESS'
 
-# A storm among 10,000 routers.
-printf 'network grid 100 100\nsource 1 44\nat 5 flip 2 2 5\nat 5 flip 2 5\nat 5 flip 2 2\n' > large
+# A storm among 1,000 routers.
+printf 'network grid 40 25\nlifetime 100\nsource 1 44\nat 5 flip 2 2 5\nat 5 flip 2 5\nat 5 flip 2 2\n' > large
 "$PROGRAM" run large > out
 expect_text out 'circle: ENDLESS'
 expect_text out 'lollipop: ENDLESS'
@@ -46,7 +46,7 @@ expect_text out 'plain: overloaded'
 
 # A chase round a long ring, before and after it has reached every router.
 chase='source 1 44\nat 1 flip 1 2 5\nat 1 flip 2 2\nat 5 flip 3 0 0\n'
-printf "network ring 2000\n$chase" | "$PROGRAM" run - --ticks 2100 > out
-expect_text out 'on a loop of 2,000 routers'
-printf "network ring 200000\n$chase" | "$PROGRAM" run - > out
+printf "network ring 1000\n$chase" | "$PROGRAM" run - --ticks 1100 > out
+expect_text out 'on a loop of 1,000 routers'
+printf "network ring 1000\n$chase" | "$PROGRAM" run - > out
 expect_text out 'circle: undecided'
