@@ -326,13 +326,24 @@ test "a network beyond the limits is refused" with scenarios {
   })
 }
 
+test "events from --also count toward the limits" with scenarios {
+  input = "link a b\n" + "at 1 send\n".repeat(999)
+  with_tool(() => {
+    expect run_command("run - -a 'at 2 send'", input: input).stdout.contains(": 1,000 events on")
+    expect run_command("run - -a 'at 2 send' -a 'at 3 send'", input: input)
+      == refusal("line 1002 (at 3 send): a script has at most 1,000 events")
+    expect run_command("play 1980 --also 'at 9801 send'")
+      == refusal("line 12 (at 9801 send): a tick is a number from 1 to 9,800")
+  })
+}
+
 test "mistakes are refused" with scenarios {
   with_tool(() => {
     expect run_command("run x") == refusal("\"x\": no such file or folder")
     expect run_command("play x") == refusal("there's no exhibit called x. Try floods list")
     expect run_command("run -") == refusal("the script needs a network line or a link line")
     expect run_command("run -", input: "link a b\n at 0 send")
-      == refusal("line 2 (at 0 send): a tick is a number from 1 to 4,294,967,296")
+      == refusal("line 2 (at 0 send): a tick is a number from 1 to 9,800")
     expect run_command("run -", input: "link Zürich Bern") == refusal(
       "line 1 (link Zürich Bern): a router's name has only A to Z, digits, - and _, and isn't the word all"
     )

@@ -4,6 +4,9 @@ import ./numbering { Bit, Number }
 import ./router { Lifetime, Tick }
 import ./topology { Count, RouterId, Shape, TooMany, Topology }
 
+const max_events = 1000
+const max_event_tick = 9800
+
 pub type Script {
   pub readonly topology: Topology,
   pub readonly source: RouterId = 0,
@@ -16,6 +19,7 @@ pub type Script {
   claim every later in 0..@events.size {
     every earlier in 0..later { @events[earlier].tick <= @events[later].tick }
   }
+  claim @events.size <= 1000 and every event in @events { event.tick <= 9800 }
 
 pub table Mistake  | advice: Str {
   unknown_word     | "a line begins with network, link, source, lifetime or at"
@@ -29,7 +33,8 @@ pub table Mistake  | advice: Str {
   needless_link    | "a link joins two different routers that aren't linked yet"
   bad_source       | "write source ROUTER NUMBER, with a number from 0 to 63"
   bad_lifetime     | "a lifetime is a number of ticks from 4 to 4,294,967,296"
-  bad_tick         | "a tick is a number from 1 to 4,294,967,296"
+  bad_tick         | "a tick is a number from 1 to 9,800"
+  too_many_events  | "a script has at most 1,000 events"
   bad_event        | "after at TICK comes send, flip ROUTER BIT..., reboot ROUTER or reboot all"
   bad_bit          | "the bits are numbered from 0 to 5, and are worth 1, 2, 4, 8, 16 and 32"
   unknown_router   | "no network or link line above this one has that router"
@@ -61,7 +66,8 @@ pub fn parse(text: Str) -> Script fails ScriptError {
 }
 
 fn Script.schedule(edit self, written: [Event]) {
-  proved require every event in written { event.tick >= 1 }
+  proved require written.size <= max_events
+  proved require every event in written { 1 <= event.tick <= max_event_tick }
 
   claim is_permutation(@events, written)
 
@@ -99,8 +105,10 @@ fn Script.add_statement(edit self, words: [Str], edit written: List<Event>) {
       @lifetime = parse_between(ticks, 4, 1 << 32) else fail Mistake.bad_lifetime
     ["lifetime", ..] => fail Mistake.bad_lifetime
     ["at", when, ..] => {
-      tick = parse_between(when, 1, 1 << 32) else fail Mistake.bad_tick
-      written.push(Event { tick, action: @parse_action(words[2..]) })
+      tick = parse_between(when, 1, max_event_tick) else fail Mistake.bad_tick
+      action = @parse_action(words[2..])
+      if written.size == max_events { fail Mistake.too_many_events }
+      written.push(Event { tick, action })
     }
     ["at"] => fail Mistake.bad_tick
     else => fail Mistake.unknown_word

@@ -54,6 +54,7 @@ test mistake_in {
   "link a b\nsource a -1"        => :bad_source
   "lifetime 3"                   => :bad_lifetime
   "at 0 send"                    => :bad_tick
+  "at 9801 send"                 => :bad_tick
   "at 99999999999999999999 send" => :bad_tick
   "link a b\nat 1 flip a"        => :bad_event
   "link a b\nat 1 flip a 6"      => :bad_bit
@@ -109,4 +110,10 @@ test "so do their lines, and a link that goes over both limits has too many rout
   fullest = "network ring 1000\n" + chords.join("")
   expect_whole_or_refused(fullest, 1000, 5000)
   expect parse(fullest + "link 1 extra") fails :bad_line(4002, _, :too_many_routers)
+}
+
+test "the thousandth event is kept, and the next is refused" {
+  full = "link a b\n" + "at 9800 send\n".repeat(1000)
+  expect parse(full + "lifetime 4294967296").events.count(event => event.tick == 9800) == 1000
+  expect parse(full + "# more\nat 1 send\nat 2 send") fails :bad_line(1003, _, :too_many_events)
 }
