@@ -49,6 +49,7 @@ a lone CR each end one line, also where lines are counted for a mistake.
 - A network has at most 1,000 routers and 5,000 lines, counting its `network` and `link` lines
   together. So `mesh 100` and `grid 40 25` run, and `mesh 101` doesn't.
 - A script has at most 1,000 events, counting those from `--also`, and none is later than tick 9,800.
+- `--ticks` is at most 10,000, and so is the time limit that the program chooses without it.
 
 Anything beyond these is refused at once, with exit 2, and is never trimmed to fit. For a script,
 the message gives the first line that goes over, and the limit.

@@ -7,7 +7,7 @@ import ./numbering { Scheme }
 import ./report
 import ./script { ScriptError }
 import ./timeline
-import ./trial { LimitTooEarly }
+import ./trial { Limit, LimitTooEarly }
 
 // The Update That Never Died: floods a network under three ways of numbering updates.
 type Command =
@@ -23,7 +23,6 @@ data Options {
 }
 
 type NoExhibit { name: Text }
-type Limit = Int where 1 <= it <= 1 << 32
 
 Command is cli.Cli
 

@@ -130,6 +130,79 @@ test "plain numbers that refreshes keep busy are told to try a longer lifetime" 
   })
 }
 
+test "only plain numbers get that advice" with scenarios {
+  expected = """
+    All three schemes face one script: 1 event on 3 routers and 2 lines, for 1 tick.
+
+    Most updates waiting in queues
+    ticks  circle            lollipop          plain
+        1  1 ██████████████  1 ██████████████  1 ██████████████
+
+    circle: undecided. Time ran out with 1 update waiting.
+      That doesn't settle anything. Try a higher --ticks.
+      The latest news is missing at 2 of 3 routers.
+
+    lollipop: undecided. Time ran out with 1 update waiting.
+      That doesn't settle anything. Try a higher --ticks.
+      The latest news is missing at 2 of 3 routers.
+
+    plain: undecided. Time ran out with 1 update waiting.
+      That doesn't settle anything. Try a higher --ticks.
+      If the source's refreshes keep the queues busy, try a longer lifetime.
+      The source refreshes its update every 80 ticks, so that it doesn't age out.
+      The latest news is missing at 2 of 3 routers.
+
+    """
+  with_tool(() => {
+    expect run_command("run - --ticks 1", input: "network line 3\nat 1 send\n")
+      == CommandResult { stdout: expected }
+  })
+}
+
+test "a run of 10,000 ticks isn't told to try more" with scenarios {
+  expected = """
+    All three schemes face one script: 1 event on 6 routers and 15 lines, for 10,000 ticks.
+
+    Most updates waiting in queues
+         ticks  circle     lollipop   plain
+        1-1000  25 ██████  25 ██████  54 ████████████▉
+     1001-2000   0          0         59 ██████████████
+     2001-3000   0          0         54 ████████████▉
+     3001-4000   0          0         54 ████████████▉
+     4001-5000   0          0         54 ████████████▉
+     5001-6000   0          0         54 ████████████▉
+     6001-7000   0          0         54 ████████████▉
+     7001-8000   0          0         54 ████████████▉
+     8001-9000   0          0         54 ████████████▉
+    9001-10000   0          0         54 ████████████▉
+
+    circle: drained. The queues were empty at tick 11.
+      Every router has had the latest news since tick 6.
+
+    lollipop: drained. The queues were empty at tick 11.
+      Every router has had the latest news since tick 6.
+
+    plain: undecided. Time ran out with 35 updates waiting.
+      That doesn't settle anything.
+      If the source's refreshes keep the queues busy, try a longer lifetime.
+      The source refreshes its update every 4 ticks, so that it doesn't age out.
+      The latest news is missing at 5 of 6 routers.
+
+    """
+  with_tool(() => {
+    expect run_command("run - --ticks 10000", input: "network mesh 6\nlifetime 8\nat 5 send\n")
+      == CommandResult { stdout: expected }
+  })
+}
+
+test "that goes for every scheme, and for a limit that the program chose" with scenarios {
+  input = "network line 210\nat 9800 send"
+  with_tool(() => {
+    expect run_command("run -", input: input).stdout.count("That doesn't settle anything.\n") == 3
+    expect run_command("run - -t 9999", input: input).stdout.count(" Try a higher --ticks.\n") == 3
+  })
+}
+
 test "a refresh that's under way at the end isn't taken for a storm" with scenarios {
   with_tool(() => {
     expect run_command("run - -t 80", input: "link a b").stdout.ends_with("""
@@ -334,6 +407,18 @@ test "events from --also count toward the limits" with scenarios {
       == refusal("line 1002 (at 3 send): a script has at most 1,000 events")
     expect run_command("play 1980 --also 'at 9801 send'")
       == refusal("line 12 (at 9801 send): a tick is a number from 1 to 9,800")
+  })
+}
+
+test "more than 10,000 ticks are refused" with scenarios {
+  with_tool(() => {
+    for ticks in [10_001, 1 << 40] {
+      expect run_command("play 1980 -t {ticks}")
+        == refusal("--ticks: must be 1 to 10,000 (see --help)")
+    }
+
+    expect run_command("play 1980 -t 99999999999999999999")
+      == refusal("--ticks is out of range (see --help)")
   })
 }
 

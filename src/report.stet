@@ -71,7 +71,11 @@ fn outcome(script: Script, run: Trial) -> Text {
     :endless(found) => storm_lines(script.topology.names, network, found)
     :out_of_time => [
       "undecided. Time ran out with {waiting} waiting.",
-      "That doesn't settle anything. Try a higher --ticks.",
+      if network.now < trial.max_ticks {
+        "That doesn't settle anything. Try a higher --ticks."
+      } else {
+        "That doesn't settle anything."
+      },
     ]
   }
 

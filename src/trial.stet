@@ -8,6 +8,10 @@ import ./script { Script }
 import ./storm { Storm }
 
 const max_spans = 10
+pub const max_ticks = 10_000
+
+// How many ticks a run lasts.
+pub type Limit = Int where 1 <= it <= max_ticks, "must be 1 to 10,000"
 
 pub type Verdict =
   | drained(Tick)  // the first tick, from the script's last event on, that left every queue empty
@@ -58,20 +62,26 @@ pub spec fn is_fair_comparison(trials: [Trial], script: Script, limit: Tick) -> 
 pub type LimitTooEarly { pub last_event: Tick }
 
 // A round number that leaves some time after the script's last event.
-pub fn default_limit(script: Script) -> Tick {
-  min((script.last_tick() + 200).round_up(100), 1 << 32)
+pub fn default_limit(script: Script) -> Limit {
+  claim never panics
+  claim every event in script.events { event.tick + 200 <= result }
+
+  (script.last_tick() + 200).round_up(100)
 }
 
-pub fn run_all(script: Script, limit: Tick) -> List<Trial> {
+pub fn run_all(script: Script, limit: Limit) -> List<Trial> {
   claim fails == any event in script.events { event.tick > limit }
   claim if succeeds { is_fair_comparison(result, script, limit) }
+  claim if succeeds {
+    every trial in result { trial.network.now <= 10_000 }
+  }
 
   // An event that was cut off might have changed any verdict.
   if script.last_tick() > limit { fail LimitTooEarly { last_event: script.last_tick() } }
   Scheme.all.map(scheme => run(script, scheme, limit))
 }
 
-fn run(script: Script, scheme: Scheme, limit: Tick) -> Trial {
+fn run(script: Script, scheme: Scheme, limit: Limit) -> Trial {
   proved require every event in script.events { event.tick <= limit }
   claim result.is_run_of(script, scheme, limit) and result.is_honest()
   claim result.is_accurate(script)

@@ -34,3 +34,4 @@ test "the spans cover every tick" {
 }
 
 expect default_limit(script.parse("link a b\nat 5 send")) == 300
+expect default_limit(script.parse("link a b\nat 9800 send")) == 10_000

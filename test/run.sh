@@ -20,7 +20,7 @@ code=0
 [ "$code" = 3 ]
 expect_text err 'output was lost'
 
-{ "$PROGRAM" play 1980 --watch circle --ticks 90000 2> err || echo $? > code; } | true
+{ "$PROGRAM" play 1980 --watch circle --ticks 10000 2> err || echo $? > code; } | true
 [ "$(cat code)" = 141 ]
 [ ! -s err ]
 
@@ -50,3 +50,33 @@ printf "network ring 1000\n$chase" | "$PROGRAM" run - --ticks 1100 > out
 expect_text out 'on a loop of 1,000 routers'
 printf "network ring 1000\n$chase" | "$PROGRAM" run - > out
 expect_text out 'circle: undecided'
+
+# The most routers, with the latest event, run for just the most ticks.
+printf 'network grid 40 25\nat 9800 send\n' | "$PROGRAM" run - > out
+diff - out << 'END'
+All three schemes face one script: 1 event on 1,000 routers and 1,935 lines, for 10,000 ticks.
+
+Most updates waiting in queues
+     ticks  circle              lollipop            plain
+    1-1000    0                   0                 146 ██████████████
+ 1001-2000    0                   0                 146 ██████████████
+ 2001-3000    0                   0                 146 ██████████████
+ 3001-4000    0                   0                 146 ██████████████
+ 4001-5000    0                   0                 146 ██████████████
+ 5001-6000    0                   0                 146 ██████████████
+ 6001-7000    0                   0                 146 ██████████████
+ 7001-8000    0                   0                 146 ██████████████
+ 8001-9000    0                   0                 146 ██████████████
+9001-10000  146 ██████████████  146 ██████████████  146 ██████████████
+
+circle: drained. The queues were empty at tick 9864.
+  Every router has had the latest news since tick 9863.
+
+lollipop: drained. The queues were empty at tick 9864.
+  Every router has had the latest news since tick 9863.
+
+plain: drained. The queues were empty at tick 9864.
+  The source's timer has sent more since, and the run ended with 142 updates waiting.
+  The source refreshes its update every 80 ticks, so that it doesn't age out.
+  Every router has had the latest news since tick 9863.
+END
