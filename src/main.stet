@@ -3,9 +3,10 @@ import cli
 import io
 import system
 import ./exhibits
+import ./lines { Splitter }
 import ./numbering { Scheme }
 import ./report
-import ./script { ScriptError }
+import ./script { Draft, Script, ScriptError }
 import ./timeline
 import ./trial { Limit, LimitTooEarly }
 
@@ -34,25 +35,27 @@ fn answer(command: Command) -> Text {
   match command {
     :list => exhibits.list()
     :play(name, options) => {
-      text = with_additions(exhibit(name), options)
-      "{text}\n{results(text, options)}"
+      text = exhibit(name) + additions(options)
+      "{text}\n{results(script.parse(text), options)}"
     }
     :show(name) => exhibit(name)
-    :run(file, options) => {
-      text = io.reader_or_stdin(file.path()).read_all().utf8_lossy()
-      results(with_additions(text, options), options)
-    }
+    :run(file, options) => results(read_script(file, options), options)
   }
 }
 
 fn exhibit(name: Str) -> Text { exhibits.find(name) else fail NoExhibit { name } }
 
-fn with_additions(text: Str, options: Options) -> Text {
-  (script.lines_of(text) + options.also).join("\n") + "\n"
+fn additions(options: Options) -> Text { options.also.map(line => "{line}\n").join("") }
+
+// Reads a piece at a time, so that a script that's too long is refused without holding all of it.
+fn read_script(file: cli.FileOrDash, options: Options) -> Script {
+  var draft = Draft(), splitter = Splitter()
+  for piece in io.reader_or_stdin(file.path()) { draft.add_lines(splitter.add(piece)) }
+  draft.add_lines(splitter.finish() + lines.of(additions(options)))
+  draft.finish()
 }
 
-fn results(text: Str, options: Options) -> Text {
-  parsed = script.parse(text)
+fn results(parsed: Script, options: Options) -> Text {
   trials = trial.run_all(parsed, options.ticks else trial.default_limit(parsed))
   comparison = report.compare(parsed, trials)
   watched =

@@ -266,8 +266,13 @@ test "a visitor can try remedies on an exhibit" with scenarios {
 
 test "an exhibit's script can be run as one's own" with scenarios {
   with_tool(() => {
-    text = run_command("show 1980").stdout
-    expect run_command("play 1980").stdout == "{text}\n{run_command("run -", input: text).stdout}"
+    for row in run_command("list").stdout.lines() {
+      (name, _) = row.cut(' ')
+      text = run_command("show {name}").stdout
+      expect text.ends_with("\n")  // or else it would run into a line from --also
+      expect run_command("play {name}").stdout
+        == "{text}\n{run_command("run -", input: text).stdout}"
+    }
   })
 }
 

@@ -1,4 +1,5 @@
 // Reads a visitor's script: the network, and what happens to it when.
+import ./lines
 import ./network { Action, Event }
 import ./numbering { Bit, Number }
 import ./router { Lifetime, Tick }
@@ -42,28 +43,51 @@ pub table Mistake  | advice: Str {
 
 pub type ScriptError = bad_line(line_number: Int, line: Text, mistake: Mistake) | no_network
 
-// LF, CRLF and a lone CR each end one line.
-pub fn lines_of(text: Str) -> List<Text> {
-  text.replace("\r\n", "\n").replace("\r", "\n").lines().map(line => Text(line))
+pub fn parse(text: Str) -> Script fails ScriptError {
+  var draft = Draft()
+  draft.add_lines(lines.of(text))
+  draft.finish()
 }
 
-pub fn parse(text: Str) -> Script fails ScriptError {
-  var script = Script { topology: Topology() }, written = List<Event>()
-  for index, line in lines_of(text) {
-    (statement, _) = line.cut('#')
-    script.add_statement(statement.words().list(), edit written) catch e {
-      fail ScriptError.bad_line(index + 1, line, match e {
+// A script that's still being read, so that a line can be refused before the rest has arrived.
+pub type Draft { script: Script, written: List<Event> = [], line_count: Int = 0 }
+  claim @written.size <= max_events
+  claim every event in @written { 1 <= event.tick <= max_event_tick }
+
+pub fn Draft.new() -> Draft { Draft { script: Script { topology: Topology() } } }
+
+pub fn Draft.add_lines(edit self, added: [Text]) fails ScriptError {
+  // No event is dropped to make the script fit.
+  claim if succeeds {
+    @written.size == old @written.size + added.count(line => is_event(words_of(line)))
+  }
+
+  for line in added {
+    @line_count += 1
+    @script.add_statement(words_of(line), edit @written) catch e {
+      fail ScriptError.bad_line(@line_count, line, match e {
         Mistake(mistake) => mistake
         TooMany(:routers) => :too_many_routers
         TooMany(:links) => :too_many_links
       })
     }
   }
-
-  if script.topology.names.is_empty() { fail ScriptError.no_network }
-  script.schedule(written)
-  script
 }
+
+pub fn Draft.finish(take self) -> Script fails ScriptError {
+  claim if succeeds { is_permutation(result.events, old @written) }
+
+  if @script.topology.names.is_empty() { fail ScriptError.no_network }
+  @script.schedule(@written)
+  @script
+}
+
+fn words_of(line: Str) -> List<Str> {
+  (statement, _) = line.cut('#')
+  statement.words().list()
+}
+
+spec fn is_event(words: [Str]) -> Bool { words.first() == "at" }
 
 fn Script.schedule(edit self, written: [Event]) {
   proved require written.size <= max_events

@@ -80,3 +80,14 @@ plain: drained. The queues were empty at tick 9864.
   The source refreshes its update every 80 ticks, so that it doesn't age out.
   Every router has had the latest news since tick 9863.
 END
+
+# A huge script is refused at its first line too many, and its writer never gets to finish.
+for ending in '\n' '\r'; do
+  code=0
+  { echo 'link a b'; yes 'at 1 send' | head -n 5000000 | tr '\n' "$ending" && touch finished; } |
+    "$PROGRAM" run - > out 2> err || code=$?
+  [ "$code" = 2 ]
+  [ ! -s out ]
+  [ ! -e finished ]
+  expect_text err 'line 1002 (at 1 send): a script has at most 1,000 events'
+done
