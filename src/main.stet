@@ -18,7 +18,7 @@ type Command =
   | run(file: cli.FileOrDash, Options)  // run a script of your own, or standard input for -
 
 data Options {
-  ticks: Limit?,     // the time limit. By default, at least 200 ticks after the last event
+  ticks: Limit?,     // the time limit, 1 to 10,000. By default, at least 200 after the last event
   also: List<Text>,  // add a line to the script, such as "at 50 reboot all"
   watch: Scheme?,    // show every number that every router takes under this scheme
 }

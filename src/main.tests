@@ -417,6 +417,7 @@ test "events from --also count toward the limits" with scenarios {
 
 test "more than 10,000 ticks are refused" with scenarios {
   with_tool(() => {
+    expect run_command("play --help").stdout.contains("1 to 10,000")
     for ticks in [10_001, 1 << 40] {
       expect run_command("play 1980 -t {ticks}")
         == refusal("--ticks: must be 1 to 10,000 (see --help)")
