@@ -47,11 +47,12 @@ None.
 - A storm that the script itself ends shows in the chart, but no circle is printed for it.
 - With no `--ticks`, a run lasts 200 ticks past its last event, rounded up to a hundred.
 - Anything beyond a limit is refused at once, however large, with exit 2 and nothing on standard
-  output. The message gives the limit, and for a script, the first line that goes over. If that line
+  output. For a script, the message gives the first line that goes over, and the limit. If that line
   has too many routers and too many lines, it gives the limit on routers.
 - A run of 10,000 ticks can't be made longer, so its undecided verdicts leave out "Try a higher
   --ticks.", whether or not `--ticks` was given.
-- `--also` adds its lines at the script's end, and a later `source` or `lifetime` line wins.
+- `--also` adds its lines at the script's end, and a later `source` or `lifetime` line wins. Each
+  is followed by LF, which makes one CRLF with a CR at its end.
 - A router's name has only A to Z in either case, digits, `-` and `_`, and isn't `all`.
 - A network needn't be connected. Routers that are cut off just miss the news.
 - `--watch` leaves out ticks in which no router took a number, and doesn't show copies being lost.

@@ -107,6 +107,10 @@ These hold for every script once it has been read, and every run that finishes.
 - **The queue sizes are the run's own.** The peaks that are worked out for the chart cover every tick
   once, and each is the most updates that were waiting after one of its ticks. A drained run's tick
   is the first with empty queues from the last event on, and an overloaded run's is the last.
+- **No run goes beyond the limits** on routers, lines, events and ticks. The time limit that the
+  program chooses is within them too, and still leaves 200 ticks after the last event.
+- **No event is dropped to fit.** A script that's accepted has as many events as `at` lines.
+  Splitting its text into lines and words is only tested.
 - On the circle, the comparison is the ARPANET's. Of two different numbers, exactly one wins.
 - Plain numbers can't form a circle, even with flushes, and no circle includes a number from the
   lollipop's straight run.
@@ -128,6 +132,10 @@ That covers:
 - The printed chart, the circle's table, `--watch` and the rest of the wording. The printed number of
   laps has fixed examples.
 - That storms are found: given time, generated runs on a circle all drain or are proven endless.
+- That following an undecided verdict's advice leads to a verdict.
+
+Line endings have generated scripts of their own. Fixed examples on both sides of each limit check
+that a script within it is accepted with its whole network, and how one beyond it is refused.
 
 A run keeps every copy that any router takes, so a storm's memory grows with routers times ticks.
-10,000 routers take a few seconds and 600 MB for 1,000 ticks.
+At the limits, a storm takes about 2 seconds and 600 MB, or 3 seconds and 1.3 GB with `--watch`.
