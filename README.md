@@ -110,7 +110,7 @@ These hold for every script once it has been read, and every run that finishes.
 - **No run goes beyond the limits** on routers, lines, events and ticks. The time limit that the
   program chooses is within them too, and still leaves 200 ticks after the last event.
 - **No event is dropped to fit.** A script that's accepted has as many events as `at` lines.
-  Splitting its text into lines and words is only tested.
+  Reading its text, and splitting that into lines and words, is only tested.
 - On the circle, the comparison is the ARPANET's. Of two different numbers, exactly one wins.
 - Plain numbers can't form a circle, even with flushes, and no circle includes a number from the
   lollipop's straight run.
