@@ -6,16 +6,19 @@ None.
 ## Rules that must always hold
 1. A circle that I'm shown is real. Its updates were in this run, and each beats the one before it,
    as the first beats the last, under that scheme's comparison. It belongs to the storm that's going
-   on, so all of its updates are still waiting.
+   on, so all of its updates are still waiting, whatever has been cut or patched.
 2. If I'm told that a run is endless, its queues would never empty, however long I waited. Running
-   out of time is never enough, and none of the script's events is still to come.
-3. All three schemes face the same faults, at the same routers and ticks.
+   out of time is never enough, and none of the script's events is still to come. That holds with
+   any cuts and patches.
+3. All three schemes face the same faults and remedies, at the same routers, lines and ticks.
 4. Unless it's damaged, rebooted or aged out, a router's copy gives way only to one that beats it.
 5. Plain numbers never go round in a circle, and nor does the straight starting run.
 6. The queue sizes that I'm shown are the ones that the routers had.
 7. A script is run whole or refused, and is never trimmed to fit a limit.
 8. No run goes beyond the limits, and that includes the time limit that the program chooses for me.
    They are 1,000 routers, 5,000 lines, 1,000 events, none later than tick 9,800, and 10,000 ticks.
+9. Nothing waits on or crosses a line while it's cut, and a router takes nothing from what it reads
+   while it's patched.
 
 ## Other rules that a user would notice
 - Only one router's updates are simulated: the source's.
@@ -33,8 +36,12 @@ None.
 - A flip at a router that holds no copy does nothing, and the report says so for that scheme.
 - A flip doesn't change an update's news or its age, or move it on or off the straight run.
 - Of two updates that were sent in the same tick, a router first reads the one whose line was listed
-  first. A copy that's repeated after a reboot counts as sent when the neighbor took it.
-- Queues have no size limit, and nothing is lost on a line except by a reboot.
+  first. A copy that's repeated after a reboot or a restore counts as sent when its sender took it.
+- Queues have no size limit, and nothing is lost on a line except by a reboot or a cut.
+- A restored line keeps its place in the order in which the lines were listed.
+- `cut A A` is refused like any other pair of known routers that no line joins. There's no `cut all`.
+- "Updates are waiting for 9 of 13 routers" counts patched routers too, and updates that were sent in
+  the last tick. Like the line on the news below it, it writes 1000 without a comma.
 - A plain run whose queues never empty from its last event on is undecided, and not overloaded,
   since the run can't settle it. Every undecided verdict for plain numbers, and no other, adds
   "If the source's refreshes keep the queues busy, try a longer lifetime."
