@@ -40,9 +40,11 @@ It exits with 0 whatever the verdicts, with 2 for a mistake in the command or th
 | `at 5 send` | The source has news, and issues its next number |
 | `at 5 flip A 2 5` | Flips these bits (0 to 5) of the number that A holds, and A floods the damaged copy |
 | `at 5 reboot A` | A loses its copy and all that's waiting on its lines, and its neighbors repeat their copies. `reboot all` does every router at once |
+| `at 10 cut A B` | Cuts the line between A and B, named in either order. All that's waiting on it is lost, and nothing is queued on it while it's cut, even by a reboot |
+| `at 50 restore A B` | Brings that line back, and each end that holds a copy repeats it to the other |
 
-`#` begins a comment. Name a router in a `network` or `link` line before you use it. LF, CRLF and
-a lone CR each end one line, also where lines are counted for a mistake.
+`#` begins a comment. Name a router or a line in a `network` or `link` line before you use it. LF,
+CRLF and a lone CR each end one line, also where lines are counted for a mistake.
 
 ## Limits
 

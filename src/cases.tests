@@ -10,11 +10,14 @@ type BitNumber = Int where 0 <= it <= 5
 type Bits = List<BitNumber> where 1 <= it.size <= 3
 type Offset = Int where 1 <= it <= 12
 type SpareTicks = Int where 0 <= it <= 100
-type Faults = List<(When, Fault)> where it.size <= 12
+type Faults = List<(When, Fault)> where it.size <= 18
 type Links = List<(Name, Name)> where it.size <= 10
 
 // Chooses one of a case's routers, however many it has.
 pub type Pick = Int where 0 <= it <= 9
+
+// Chooses one of its lines, and whether to name that line's routers the other way round.
+pub type LinePick = Int where 0 <= it <= 35
 
 // Faults come in clusters, so that they meet each other, and the default lifetime's timers.
 pub table Era   | first_tick: Int {
@@ -29,7 +32,8 @@ pub data When { era: Era, offset: Offset }
 
 pub fn When.tick(self) -> Int { @era.first_tick + @offset }
 
-pub type Fault = send | flip(Pick, Bits) | reboot(Pick) | reboot_all
+pub type Remedy = cut(LinePick) | restore(LinePick)
+pub type Fault = send | flip(Pick, Bits) | reboot(Pick) | reboot_all | remedy(Remedy)
 
 pub data Case {
   is_ring: Bool,  // or else a line
@@ -76,10 +80,17 @@ pub fn Case.links(self) -> List<(Int, Int)> {
 fn Case.position_of(self, name: Int) -> Int { @names().find(name) else panic("it's in a link") }
 
 pub fn Case.router(self, pick: Pick) -> Int { pick % @names().size }
+pub fn Case.line(self, pick: LinePick) -> Int { pick / 2 % @links().size }
 pub fn Case.source(self) -> Int { @router(@source_line?.0 else 0) }
 pub fn Case.start(self) -> Int { @source_line?.1 else 0 }
 pub fn Case.life(self) -> Int { @lifetime_line else 160 }
-pub fn Case.last_fault(self) -> Int { @faults.map(fault => fault.0.tick()).max() else 0 }
+pub fn Case.last_fault(self) -> Int { @events().map(fault => fault.0.tick()).max() else 0 }
+
+// The faults that a script can name. A network with no lines has none to cut or restore.
+pub fn Case.events(self) -> List<(When, Fault)> {
+  if not @links().is_empty() { return @faults }
+  @faults.filter(((_, fault)) => fault is not :remedy(:cut(_) | :restore(_)))
+}
 
 pub fn Case.limit(self) -> Int {
   spare = @spare_ticks else return (@last_fault() + 299) / 100 * 100
@@ -88,17 +99,24 @@ pub fn Case.limit(self) -> Int {
 
 fn Case.name(self, pick: Pick) -> Int { @names()[@router(pick)] }
 
+fn Case.ends(self, pick: LinePick) -> Text {
+  (a, b) = @links()[@line(pick)]
+  if pick % 2 == 0 { "{@name(a)} {@name(b)}" } else { "{@name(b)} {@name(a)}" }
+}
+
 pub fn Case.text(self) -> Text {
   var lines: List<Text> = ["network {if @is_ring { "ring" } else { "line" }} {@count}"]
   for (a, b) in @added_links() { lines.push("link {a} {b}") }
   if @source_line is some((pick, start)) { lines.push("source {@name(pick)} {start}") }
   if @lifetime_line is some(life) { lines.push("lifetime {life}") }
-  for (when, fault) in @faults {
+  for (when, fault) in @events() {
     words: Text = match fault {
       :send => "send"
       :flip(pick, bits) => "flip {@name(pick)} {bits.map(bit => "{bit}").join(" ")}"
       :reboot(pick) => "reboot {@name(pick)}"
       :reboot_all => "reboot all"
+      :remedy(:cut(pick)) => "cut {@ends(pick)}"
+      :remedy(:restore(pick)) => "restore {@ends(pick)}"
     }
 
     lines.push("at {when.tick()} {words}")
@@ -155,6 +173,29 @@ pub fn rings(count: Size) -> List<Case> {
     ),
     spare_ticks: rng.below(50),
   })
+}
+
+// Writes one to three remedies in among each case's faults, and as often as not their opposites.
+pub fn with_remedies(cases: [Case]) -> List<Case> {
+  var rng = random.new(1980)
+  cases.map(case => {
+    var faults = copy case.faults[..]
+    for _ in 0..1 + rng.below(3) {
+      (remedy, opposite) = draw_remedy(edit rng)
+      times = [draw_when(edit rng), draw_when(edit rng)].sorted_by(when => when.tick())
+      faults.insert(rng.below(faults.size + 1), (times[0], :remedy(remedy)))
+      if rng.below(2) == 0 {
+        faults.insert(rng.below(faults.size + 1), (times[1], :remedy(opposite)))
+      }
+    }
+
+    Case { ..case, faults }
+  })
+}
+
+fn draw_remedy(edit rng: random.Rng) -> (Remedy, Remedy) {
+  line = rng.below(36)
+  (:cut(line), :restore(line))
 }
 
 fn draw_when(edit rng: random.Rng) -> When {

@@ -9,6 +9,7 @@ spec fn Network.shows_effect_of(self, action: Action, before: Network) -> Bool {
     :flip(id, bits) => @has_flipped(id, bits, before) and @changes_only(id, before)
     :reboot(id) => @has_restarted(id, before) and @changes_only(id, before)
     :reboot_all => every id in 0..@routers.size { @has_restarted(id, before) }
+    :cut(_) | :restore(_) => identical(@routers, before.routers)
   }
 }
 

@@ -10,6 +10,8 @@
 // steps on, and one that doesn't was already past them. Nor does taking an update from outside the
 // loop, for the same reason. And a surplus above zero needs an unread update. So once there is one,
 // the loop is locked: it's never quiet again, whoever reads what in whichever order.
+//
+// None of that holds of a loop through a cut line, so such a loop is never locked.
 part of network
 
 // The steps forward in the updates from `next` on.
@@ -38,7 +40,7 @@ spec fn share(sent: [Sent], next: Int, reader: [Sent]) -> Int {
 
 // The channel carries a chain between two routers whose copies are on the circle.
 spec fn Network.is_steady(self, channel: Int) -> Bool {
-  Channel { from, to, next } = @channels.get(channel) else return false
+  Channel { from, to, next: some(next) } = @channels.get(channel) else return false
   @rules.scheme is not :plain
     and from != to
     and @is_on_circle(from)
@@ -52,7 +54,7 @@ spec fn Network.is_on_circle(self, id: Int) -> Bool {
 }
 
 spec fn Network.share_of(self, channel: Int) -> Int {
-  Channel { from, to, next } = @channels.get(channel) else return 0
+  Channel { from, to, next: some(next) } = @channels.get(channel) else return 0
   if from >= @routers.size or to >= @routers.size { return 0 }
   share(@routers[from].sent, next, @routers[to].sent)
 }
@@ -94,7 +96,7 @@ pub spec fn Network.has_lock(self, lock: Lock) -> Bool {
 
 // The update has been sent on this channel, and not yet read.
 spec fn Network.is_unread(self, update: Update, channel: Int) -> Bool {
-  Channel { from, next, .. } = @channels.get(channel) else return false
+  Channel { from, next: some(next), .. } = @channels.get(channel) else return false
   sender = @routers.get(from) else return false
   any i in next..sender.sent.size { sender.sent[i].update == update }
 }
@@ -107,7 +109,7 @@ pub fn Network.carries(self, lock: Lock, update: Update) -> Bool {
   claim result == @is_waiting_on(lock, update)
 
   lock.channels.any(channel => {
-    Channel { from, next, .. } = @channels[channel]
+    Channel { from, next: some(next), .. } = @channels[channel] else return false
     @routers[from].sent[next..].any(entry => entry.update == update)
   })
 }
@@ -118,7 +120,7 @@ pub fn Network.locks(self) -> List<Lock> {
 
   var locks = List<Lock>()
   for line in 0..@channels.size / 2 {
-    if @lock_on([2 * line, 2 * line + 1]) is some(lock) { locks.push(lock) }
+    if @lock_on(channels_of(line)) is some(lock) { locks.push(lock) }
   }
 
   if locks.is_empty() and @lock_on(@loop_with_surplus()) is some(lock) { locks.push(lock) }
@@ -171,7 +173,7 @@ fn Network.measure_channel(self, channel: Size) -> Int? {
   claim (result is not none) == @is_steady(channel)
   claim if result is some(steps) { steps == @share_of(channel) }
 
-  Channel { from, to, next } = @channels[channel]
+  Channel { from, to, next: some(next) } = @channels[channel] else return none
   if @rules.scheme is :plain or from == to or not @routers[from].has_copy { return none }
   if (try @routers[to].held()).number < 0 { return none }
   measure_share(@routers[from].sent, next, @routers[to].sent)

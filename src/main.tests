@@ -84,6 +84,30 @@ test "three numbers that chase each other round a ring are endless too" with sce
   })
 }
 
+// The circle and the loop in the first scheme's verdict.
+fn storm_in(input: Str) -> List<Text> {
+  lines = verdicts("run - -t 30", input)[0].lines().map(line => Text(line))
+  expect lines[0].starts_with("circle: ENDLESS")
+  copy lines[..6]
+}
+
+test "a storm that has just been cured doesn't hide one on a later line, or round a ring"
+    with scenarios {
+  cured = "link x y\nat 1 flip y 2 5\nat 1 flip y 5\nat 1 flip y 2\nat 30 cut x y\n"
+  with_tool(() => {
+    expect storm_in(cured + storm_script) == storm_in(storm_script)
+    expect storm_in(chase_script + cured) == storm_in(chase_script)
+  })
+}
+
+test "a chase is no longer endless once its ring is broken" with scenarios {
+  input = chase_script + "at 30 cut 6 7"
+  with_tool(() => {
+    expect verdicts("run - -t 30", input)[0].starts_with("circle: undecided")
+    expect verdicts("run -", input)[0].starts_with("circle: drained")
+  })
+}
+
 test "a storm isn't blamed on an equal copy that never spread" with scenarios {
   bystander = each("-a 'at 1 flip MIT 2'", "-a 'link x y' -a 'at 1 flip x 2'")
   with_tool(() => {
@@ -345,7 +369,10 @@ test "a visitor who follows the advice gets a verdict" (case: Case) with scenari
 
 test "the advice helps in an even spread of scripts too" with scenarios {
   set_time_limit(120s)
-  with_tool(() => for case in cases.spread(200) { expect_advice_to_help(case) })
+  untreated = cases.spread(200)
+  with_tool(
+    () => for case in untreated + cases.with_remedies(untreated) { expect_advice_to_help(case) }
+  )
 }
 
 test "a comment ends at a lone carriage return" with scenarios {
@@ -437,6 +464,9 @@ test "mistakes are refused" with scenarios {
       == refusal("line 2 (at 0 send): a tick is a number from 1 to 9,800")
     expect run_command("run -", input: "link Zürich Bern") == refusal(
       "line 1 (link Zürich Bern): a router's name has only A to Z, digits, - and _, and isn't the word all"
+    )
+    expect run_command("run -", input: "network line 3\nat 5 cut 1 3\nlink 1 3\n") == refusal(
+      "line 2 (at 5 cut 1 3): no network or link line above this one joins those routers"
     )
     expect run_command("run reboot.txt -t 1")
       == refusal("--ticks would cut off the script's event at tick 2")

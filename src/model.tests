@@ -25,7 +25,9 @@ pub data Taking { router: Int, tick: Int, message: Message, way: Way }
 pub data Model {
   scheme: Text,
   case: Case,
+  events: List<(When, Fault)>,
   links: List<(Int, Int)>,
+  cut_lines: Set<Int> = Set(),
   source: Int,
   copies: List<Message?>,
   taken_at: List<Int>,
@@ -38,7 +40,11 @@ pub data Model {
   missing: List<Int> = [0],             // and of routers without the latest news
 }
 
-pub fn Model.are_linked(self, a: Int, b: Int) -> Bool { @links.has((a, b)) or @links.has((b, a)) }
+// Whether a storm can pass between these two.
+pub fn Model.are_linked(self, a: Int, b: Int) -> Bool {
+  line = @links.find((a, b)) else @links.find((b, a)) else return false
+  not @cut_lines.has(line)
+}
 
 fn Model.is_newer(self, a: Message, b: Message) -> Bool {
   (n, m) = (a.number, b.number)
@@ -62,7 +68,7 @@ fn Model.hold(edit self, name: Int, take message: Message, way: Way) {
   @taken_at[name] = @now
   @history.push(Taking { router: name, tick: @now, message, way })
   for line, (a, b) in @links {
-    if name == a or name == b {
+    if (name == a or name == b) and not @cut_lines.has(line) {
       @letters.push(Letter { message, from: name, to: a + b - name, line, sent: @now })
     }
   }
@@ -89,6 +95,27 @@ fn Model.suffer(edit self, fault: Fault) {
     :flip(pick, bits) => @flip(@case.router(pick), bits.map(bit => 2.pow(bit)))
     :reboot(pick) => @reboot(@case.router(pick))
     :reboot_all => for name in 0..@copies.size { @reboot(name) }
+    :remedy(:cut(pick)) => @cut(@case.line(pick))
+    :remedy(:restore(pick)) => @restore(@case.line(pick))
+  }
+}
+
+fn Model.cut(edit self, line: Int) {
+  @cut_lines.add(line)
+  @letters.retain(letter => letter.line != line)
+}
+
+fn Model.restore(edit self, line: Int) {
+  if not @cut_lines.has(line) { return }
+  @cut_lines.retain(each => each != line)
+  (a, b) = @links[line]
+  @repeat(a, b, line)
+  @repeat(b, a, line)
+}
+
+fn Model.repeat(edit self, from: Int, to: Int, line: Int) {
+  if @copies[from] is some(message) and not @cut_lines.has(line) {
+    @letters.push(Letter { message, from, to, line, sent: @taken_at[from] })
   }
 }
 
@@ -108,11 +135,8 @@ fn Model.flip(edit self, name: Int, worths: [Int]) {
 fn Model.reboot(edit self, name: Int) {
   @copies[name] = none
   @letters.retain(letter => letter.from != name and letter.to != name)
-  for line, (a, b) in @links {
-    from = a + b - name
-    if (name == a or name == b) and @copies[from] is some(message) {
-      @letters.push(Letter { message, from, to: name, line, sent: @taken_at[from] })
-    }
+  for line, (a, b) in copy @links {
+    if name == a or name == b { @repeat(a + b - name, name, line) }
   }
 
   if name == @source { @suffer(:send) }
@@ -144,7 +168,7 @@ fn Model.tick(edit self) {
     if edit held is some(message) { message.age += 1 }
   }
 
-  for (when, fault) in copy @case.faults {
+  for (when, fault) in copy @events {
     if when.tick() == @now { @suffer(fault) }
   }
 
@@ -170,6 +194,7 @@ pub fn run_all(case: Case) -> List<Model> {
     var model = Model {
       scheme,
       case,
+      events: case.events(),
       links: case.links(),
       source: case.source(),
       copies: List.filled<Message?>(routers, original),
@@ -232,7 +257,10 @@ test "all three schemes' runs agree with the model" (case: Case, when: When, pic
   expect_agreement(case.with_storm(when, pick))
 }
 
-pub fn samples() -> List<Case> { cases.spread(400) + cases.rings(400) }
+pub fn samples() -> List<Case> {
+  untreated = cases.spread(400) + cases.rings(400)
+  untreated + cases.with_remedies(untreated)
+}
 
 test "so do an even spread of runs" {
   for case in samples() { expect_agreement(case) }
@@ -259,6 +287,9 @@ fn expect_real_storms(case: Case) {
   var models = run_all(case)
   for index, edit model in models {
     :endless(storm) = trials[index].verdict else continue
+    ring = storm.lock.routers
+    for i, name in ring { expect model.are_linked(name, ring[(i + 1) % ring.size]) }
+
     var earlier = Message { number: storm.circle[storm.circle.size - 1].update.number, news: 0 }
     for entry in storm.circle {
       later = Message { number: entry.update.number, news: 0 }

@@ -1,17 +1,19 @@
 // The simulated network: routers that follow the rules, the queues between them, and the faults
-// that can befall them. Nothing in it is random.
+// and remedies that can befall them. Nothing in it is random.
 part faults, lock, record, proofs/lock
 
 import graph
 import ./numbering { Bit, Number, Scheme }
 import ./router { Role, Rules, Tick, Update }
-import ./topology { RouterId, Topology }
+import ./topology { LineId, RouterId, Topology }
 
 pub type Action =
   | send                       // the source has news
   | flip(RouterId, List<Bit>)  // a router's copy is damaged, and it floods the result
   | reboot(RouterId)
   | reboot_all
+  | cut(LineId)
+  | restore(LineId)
 
 pub data Event { tick: Tick, action: Action }
 
@@ -29,8 +31,17 @@ pub type Router {
 }
 
 // One direction of a line. Every neighbor is sent the same updates, so a queue needs no copies of
-// them: it's the sender's `sent`, from `next` on.
-data Channel { from: RouterId, to: RouterId, next: Size }
+// them: it's the sender's `sent`, from `next` on. A line that's cut has no queues, and so no
+// `next`.
+data Channel { from: RouterId, to: RouterId, next: Size? }
+
+fn Channel.is_cut(self) -> Bool { @next is none }
+
+// Starts the queue afresh, with just the copy that its sender holds, if there is one.
+fn Channel.bring_up(edit self, routers: [Router]) {
+  sender = routers[@from]
+  @next = sender.sent.size - if sender.has_copy { 1 } else { 0 }
+}
 
 pub type Network {
   pub readonly rules: Rules,
@@ -59,6 +70,8 @@ fn Router.flood(edit self, entry: Sent) {
 fn opposite(channel: Size) -> Size {
   if channel % 2 == 0 { channel + 1 } else { channel - 1 }
 }
+
+fn channels_of(line: LineId) -> [Size; 2] { [2 * line, 2 * line + 1] }
 
 // A quiet network, in which every router holds the source's update with this number.
 pub fn Network.new(rules: Rules, topology: Topology, source: RouterId, number: Number) -> Network {
@@ -108,6 +121,10 @@ fn Network.apply(edit self, action: Action) {
 
       @reboot(id)
     }
+    :cut(line) => for channel in channels_of(line) { @channels[channel].next = none }
+    :restore(line) => for channel in channels_of(line) {
+      if @channels[channel].is_cut() { @channels[channel].bring_up(@routers) }
+    }
   }
 }
 
@@ -141,7 +158,7 @@ fn Network.damage(edit self, id: RouterId, bits: [Bit]) {
 }
 
 // The router loses its copy, and all that's waiting on its lines in either direction. As the lines
-// come back up, each neighbor repeats the copy that it holds.
+// come back up, each neighbor repeats the copy that it holds. Those that are cut stay down.
 fn Network.reboot(edit self, id: RouterId) {
   proved require @faced.last() is some(event) and event.tick == @now and reboots(event.action, id)
   claim @has_restarted(id, old self) and @changes_only(id, old self)
@@ -149,9 +166,9 @@ fn Network.reboot(edit self, id: RouterId) {
 
   @routers[id].has_copy = false
   for input in @routers[id].inputs {
-    neighbor = @routers[@channels[input].from]
-    @channels[input].next = neighbor.sent.size - if neighbor.has_copy { 1 } else { 0 }
-    @channels[opposite(input)].next = @routers[id].sent.size
+    if @channels[input].is_cut() { continue }
+    @channels[input].bring_up(@routers)
+    @channels[opposite(input)].bring_up(@routers)
   }
 
   if id == @source { @announce_news() }
@@ -175,7 +192,8 @@ fn Network.oldest_input(self, id: RouterId) -> Size? {
   var oldest: Size? = none, sent_at = @now
   for input in @routers[id].inputs {
     channel = @channels[input]
-    if @routers[channel.from].sent.get(channel.next) is some(entry) and entry.tick < sent_at {
+    next = channel.next else continue
+    if @routers[channel.from].sent.get(next) is some(entry) and entry.tick < sent_at {
       oldest = input
       sent_at = entry.tick
     }
@@ -188,9 +206,9 @@ fn Network.oldest_input(self, id: RouterId) -> Size? {
 fn Network.deliver(edit self, input: Size) {
   claim @keeps_locks_of(old self)
 
-  Channel { from, to, next } = @channels[input]
+  Channel { from, to, next: some(next) } = @channels[input] else panic("a cut line has no queue")
   arrival = @routers[from].sent[next].update
-  @channels[input].next += 1
+  @channels[input].next = next + 1
 
   role: Role = if to == @source { :source(@news) } else { :relay }
   if @rules.react(role, @routers[to].held(), arrival, @now) is some(update) {
@@ -202,13 +220,17 @@ fn Network.deliver(edit self, input: Size) {
 }
 
 fn Network.queue_size(self, channel: Channel) -> Size {
-  @routers[channel.from].sent.size - channel.next
+  next = channel.next else return 0
+  @routers[channel.from].sent.size - next
+}
+
+spec fn Network.unread_on(self, channel: Channel) -> Int {
+  next = channel.next else return 0
+  (@routers.get(channel.from)?.sent.size else 0) - next
 }
 
 // How many updates have been sent and not yet read, in the whole network.
-pub spec fn Network.unread(self) -> Int {
-  @channels.sum(channel => (@routers.get(channel.from)?.sent.size else 0) - channel.next)
-}
+pub spec fn Network.unread(self) -> Int { @channels.sum(channel => @unread_on(channel)) }
 
 pub fn Network.waiting(self) -> Int {
   claim result == @unread() and result >= 0

@@ -109,3 +109,27 @@ test "a longer one is, since the echoes of the first then beat the last" {
   network.idle(1000)
   expect network.waiting() > 0
 }
+
+test "a cut loses what's waiting both ways, and not even a reboot queues more" {
+  var network = network_of(each(Scheme.all), :line(2), 7)
+  network.tick([:send, :flip(1, [4])])
+  expect network.waiting() == 2
+  network.tick([:cut(0), :send])
+  expect network.numbers() == [9, 23] and network.waiting() == 0
+  network.tick([each(Action.reboot(1), Action.reboot_all)])
+  network.idle(2)
+  expect network.routers[1].held() is none and network.waiting() == 0
+}
+
+test "a restored line repeats just the copies that are held, and they can be read at once" {
+  var network = network_of(each(Scheme.all), :line(2), 7)
+  network.tick([:cut(0), :send, :send, :send, :reboot(1)])
+  network.tick([:restore(0)])
+  expect network.numbers() == [10, 10] and network.waiting() == 1
+}
+
+test "restoring a line that works does nothing" {
+  var network = network_of(each(Scheme.all), :line(2), 7)
+  network.tick([:send, :send, :send, :restore(0)])
+  expect network.waiting() == 3
+}

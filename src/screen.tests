@@ -45,7 +45,7 @@ fn expect_timeline(lines: [Str], run: Model) {
 }
 
 fn heading(run: Model) -> Text {
-  events = run.case.faults.size.with_noun("event", "events")
+  events = run.events.size.with_noun("event", "events")
   routers = run.copies.size.with_noun("router", "routers")
   lines = run.links.size.with_noun("line", "lines")
   ticks = run.now.with_noun("tick", "ticks")

@@ -3,7 +3,7 @@ import ./lines
 import ./network { Action, Event }
 import ./numbering { Bit, Number }
 import ./router { Lifetime, Tick }
-import ./topology { Count, RouterId, Shape, TooMany, Topology }
+import ./topology { Count, LineId, RouterId, Shape, TooMany, Topology }
 
 const max_events = 1000
 const max_event_tick = 9800
@@ -36,9 +36,10 @@ pub table Mistake  | advice: Str {
   bad_lifetime     | "a lifetime is a number of ticks from 4 to 4,294,967,296"
   bad_tick         | "a tick is a number from 1 to 9,800"
   too_many_events  | "a script has at most 1,000 events"
-  bad_event        | "after at TICK comes send, flip ROUTER BIT..., reboot ROUTER or reboot all"
+  bad_event        | "after at TICK comes send, flip ROUTER BIT..., reboot ROUTER, reboot all, cut ROUTER ROUTER or restore ROUTER ROUTER"
   bad_bit          | "the bits are numbered from 0 to 5, and are worth 1, 2, 4, 8, 16 and 32"
   unknown_router   | "no network or link line above this one has that router"
+  unknown_line     | "no network or link line above this one joins those routers"
 }
 
 pub type ScriptError = bad_line(line_number: Int, line: Text, mistake: Mistake) | no_network
@@ -145,12 +146,18 @@ fn Script.parse_action(self, words: [Str]) -> Action {
     ["reboot", "all"] => :reboot_all
     ["reboot", name] => :reboot(@find_router(name))
     ["flip", name, _, ..] => :flip(@find_router(name), words[2..].map(word => parse_bit(word)))
+    ["cut", a, b] => :cut(@find_line(a, b))
+    ["restore", a, b] => :restore(@find_line(a, b))
     else => fail Mistake.bad_event
   }
 }
 
 fn Script.find_router(self, name: Str) -> RouterId {
   @topology.find(name) else fail Mistake.unknown_router
+}
+
+fn Script.find_line(self, a: Str, b: Str) -> LineId {
+  @topology.find_line(@find_router(a), @find_router(b)) else fail Mistake.unknown_line
 }
 
 fn parse_shape(words: [Str]) -> Shape {

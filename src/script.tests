@@ -22,6 +22,11 @@ test "a script with every kind of line" {
   expect script.last_tick() == 9
 }
 
+test "a line's routers may be named in either order" {
+  script = parse("network ring 3\nlink x 1\nat 1 cut 1 x\nat 1 cut x 1\nat 1 restore 3 2")
+  expect script.events.map(event => event.action) == [:cut(3), :cut(3), :restore(1)]
+}
+
 test "only the network is required" {
   script = parse("link a b")
   expect script.source == 0 and script.number == 0 and script.last_tick() == 0
@@ -37,29 +42,35 @@ fn mistake_in(text: Str) -> Mistake? {
 }
 
 test mistake_in {
-  "flip a 2"                     => :unknown_word
-  "network blob 3"               => :bad_network
-  "network grid 3"               => :bad_network
-  "network ring 0"               => :bad_size
-  "network ring x"               => :bad_size
-  "network ring 4294967296"      => :too_many_routers
-  "link a b\nnetwork ring 3"     => :late_network
-  "link a"                       => :bad_link
-  "link a all"                   => :bad_name
-  "link a b!"                    => :bad_name
-  "link a a"                     => :needless_link
-  "link a b\nlink b a"           => :needless_link
-  "link a b\nsource a"           => :bad_source
-  "link a b\nsource a 64"        => :bad_source
-  "link a b\nsource a -1"        => :bad_source
-  "lifetime 3"                   => :bad_lifetime
-  "at 0 send"                    => :bad_tick
-  "at 9801 send"                 => :bad_tick
-  "at 99999999999999999999 send" => :bad_tick
-  "link a b\nat 1 flip a"        => :bad_event
-  "link a b\nat 1 flip a 6"      => :bad_bit
-  "link a b\nat 1 reboot c"      => :unknown_router
-  "at 1 reboot a\nlink a b"      => :unknown_router
+  "flip a 2"                         => :unknown_word
+  "network blob 3"                   => :bad_network
+  "network grid 3"                   => :bad_network
+  "network ring 0"                   => :bad_size
+  "network ring x"                   => :bad_size
+  "network ring 4294967296"          => :too_many_routers
+  "link a b\nnetwork ring 3"         => :late_network
+  "link a"                           => :bad_link
+  "link a all"                       => :bad_name
+  "link a b!"                        => :bad_name
+  "link a a"                         => :needless_link
+  "link a b\nlink b a"               => :needless_link
+  "link a b\nsource a"               => :bad_source
+  "link a b\nsource a 64"            => :bad_source
+  "link a b\nsource a -1"            => :bad_source
+  "lifetime 3"                       => :bad_lifetime
+  "at 0 send"                        => :bad_tick
+  "at 9801 send"                     => :bad_tick
+  "at 99999999999999999999 send"     => :bad_tick
+  "link a b\nat 1 flip a"            => :bad_event
+  "link a b\nat 1 flip a 6"          => :bad_bit
+  "link a b\nat 1 reboot c"          => :unknown_router
+  "at 1 reboot a\nlink a b"          => :unknown_router
+  "link a b\nat 1 cut all"           => :bad_event
+  "link a b\nat 1 restore a b a"     => :bad_event
+  "link a b\nat 1 cut a c"           => :unknown_router
+  "link a b\nat 1 restore c a"       => :unknown_router
+  "link a b\nat 1 cut a a"           => :unknown_line
+  "network line 3\nat 1 restore 1 3" => :unknown_line
 }
 
 expect parse("link a b\n\nat") fails :bad_line(3, "at", :bad_tick)

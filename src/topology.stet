@@ -6,13 +6,16 @@ const max_links = 5000
 // A router's position in its topology's names.
 pub type RouterId = Size
 
+// A line's position in its topology's links.
+pub type LineId = Size
+
 pub data Link { a: RouterId, b: RouterId }
 
 pub type Topology {
   pub readonly names: List<Text> = [],
   pub readonly links: List<Link> = [],
   ids: Map<Text, RouterId> = Map(),
-  linked: Set<(RouterId, RouterId)> = Set(),  // with the lower id first
+  lines: Map<(RouterId, RouterId), LineId> = Map(),  // with the lower id first
 }
   claim @names.size <= 1000 and @links.size <= 5000
 
@@ -73,6 +76,10 @@ fn Topology.add_numbered(edit self, count: Count, earlier_neighbors: fn(Int) -> 
 
 pub fn Topology.find(self, name: Str) -> RouterId? { @ids.get(name) }
 
+pub fn Topology.find_line(self, a: RouterId, b: RouterId) -> LineId? { @lines.get(pair_of(a, b)) }
+
+fn pair_of(a: RouterId, b: RouterId) -> (RouterId, RouterId) { (min(a, b), max(a, b)) }
+
 fn Topology.add(edit self, name: Str) -> RouterId {
   if @find(name) is some(id) { return id }
   if @names.size == max_routers { fail TooMany.routers }
@@ -88,10 +95,9 @@ pub fn Topology.link(edit self, one: Str, other: Str) -> Bool {
   if one == other { return false }
   a = @add(one)
   b = @add(other)
-  pair = (min(a, b), max(a, b))
-  if @linked.has(pair) { return false }
+  if @find_line(a, b) is not none { return false }
   if @links.size == max_links { fail TooMany.links }
-  @linked.add(pair)
+  @lines[pair_of(a, b)] = @links.size
   @links.push(Link { a, b })
   true
 }

@@ -39,7 +39,7 @@ spec fn reacts(before: Router, after: Router, number: Number) -> Bool {
 // All that the argument needs to know about the delivery of one update.
 spec fn is_delivery(before: Network, after: Network, input: Int) -> Bool {
   if not (0 <= input < before.channels.size) { return false }
-  Channel { from, to, next } = before.channels[input]
+  Channel { from, to, next: some(next) } = before.channels[input] else return false
   after.rules == before.rules
     and after.channels.size == before.channels.size
     and after.routers.size == before.routers.size
@@ -78,14 +78,15 @@ proof fn delivery_shifts_share(before: Network, after: Network, input: Int, chan
       - moved(before, after, before.channels[channel].to)
 
   spec line = before.channels[channel]
+  spec next = line.next else 0  // A steady channel isn't cut.
   spec sent = before.routers[line.from].sent
   spec sent_after = after.routers[line.from].sent
   if channel == input {
     // The update that was read takes its steps out of the queue.
-    first_unread_step(sent, line.next)
+    first_unread_step(sent, next)
   } else if sent_after.size > sent.size {
     // The sender moved, and sent those same steps on.
-    sending_adds_steps(sent, line.next, before.routers[line.to].sent, sent_after[sent.size])
+    sending_adds_steps(sent, next, before.routers[line.to].sent, sent_after[sent.size])
   }
 }
 
@@ -117,9 +118,7 @@ proof fn delivery_keeps_locks(before: Network, after: Network, input: Int) {
 
 proof fn surplus_needs_unread_update(network: Network, path: [Size]) {
   require network.surplus(path) > 0 and every channel in path { network.is_steady(channel) }
-  claim any channel in network.channels {
-    channel.from < network.routers.size and channel.next < network.routers[channel.from].sent.size
-  }
+  claim any channel in network.channels { network.unread_on(channel) > 0 }
 
   if network.share_of(path[path.size - 1]) <= 0 {
     surplus_needs_unread_update(network, path[..path.size - 1])
@@ -146,6 +145,7 @@ proof fn surplus_is_whole_laps(network: Network, path: [Size]) {
   ) % 64 == 0
 
   spec last = network.channels[path[path.size - 1]]
-  unread_steps_lead_to_last(network.routers[last.from].sent, last.next)
+  spec next = last.next else 0  // A steady channel isn't cut.
+  unread_steps_lead_to_last(network.routers[last.from].sent, next)
   if path.size > 1 { surplus_is_whole_laps(network, path[..path.size - 1]) }
 }
