@@ -42,6 +42,11 @@ It exits with 0 whatever the verdicts, with 2 for a mistake in the command or th
 | `at 5 reboot A` | A loses its copy and all that's waiting on its lines, and its neighbors repeat their copies. `reboot all` does every router at once |
 | `at 10 cut A B` | Cuts the line between A and B, named in either order. All that's waiting on it is lost, and nothing is queued on it while it's cut, even by a reboot |
 | `at 50 restore A B` | Brings that line back, and each end that holds a copy repeats it to the other |
+| `at 80 patch A` | A still reads one update a tick, but drops every one, even if it holds no copy or is the source. It does all else as before. `patch all` does every router |
+| `at 90 unpatch A` | A treats what it reads as usual again, including what was already waiting. Nothing is repeated to it. `unpatch all` does every router |
+
+No reboot undoes a cut or a patch. Cutting a cut line, restoring a working one, patching a patched
+router and unpatching an unpatched one do nothing, but still count as events.
 
 `#` begins a comment. Name a router or a line in a `network` or `link` line before you use it. LF,
 CRLF and a lone CR each end one line, also where lines are counted for a mistake.
@@ -59,8 +64,9 @@ the message gives the first line that goes over, and the limit.
 ## The routers
 
 In each tick, the script's events happen in the order written, timers run, and each router reads
-the oldest update that was sent to it in an earlier tick. If that beats the copy that it holds, it
-takes it and sends it to all of its neighbors, the sender too. Otherwise it drops it.
+the oldest update that was sent to it in an earlier tick. If that beats the copy that it holds, and
+it isn't patched, it takes it and sends it to all of its neighbors, the sender too. Otherwise it
+drops it.
 
 - **circle:** 0 to 63 and round again. A number beats another if it's less than half a lap ahead. Of
   two opposite numbers, the larger wins.

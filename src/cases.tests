@@ -32,7 +32,8 @@ pub data When { era: Era, offset: Offset }
 
 pub fn When.tick(self) -> Int { @era.first_tick + @offset }
 
-pub type Remedy = cut(LinePick) | restore(LinePick)
+// A patch with no pick is for all.
+pub type Remedy = cut(LinePick) | restore(LinePick) | patch(Pick?) | unpatch(Pick?)
 pub type Fault = send | flip(Pick, Bits) | reboot(Pick) | reboot_all | remedy(Remedy)
 
 pub data Case {
@@ -99,6 +100,10 @@ pub fn Case.limit(self) -> Int {
 
 fn Case.name(self, pick: Pick) -> Int { @names()[@router(pick)] }
 
+fn Case.name_or_all(self, pick: Pick?) -> Text {
+  if pick is some(one) { "{@name(one)}" } else { "all" }
+}
+
 fn Case.ends(self, pick: LinePick) -> Text {
   (a, b) = @links()[@line(pick)]
   if pick % 2 == 0 { "{@name(a)} {@name(b)}" } else { "{@name(b)} {@name(a)}" }
@@ -117,6 +122,8 @@ pub fn Case.text(self) -> Text {
       :reboot_all => "reboot all"
       :remedy(:cut(pick)) => "cut {@ends(pick)}"
       :remedy(:restore(pick)) => "restore {@ends(pick)}"
+      :remedy(:patch(pick)) => "patch {@name_or_all(pick)}"
+      :remedy(:unpatch(pick)) => "unpatch {@name_or_all(pick)}"
     }
 
     lines.push("at {when.tick()} {words}")
@@ -175,6 +182,18 @@ pub fn rings(count: Size) -> List<Case> {
   })
 }
 
+// A remedy in a random place nearly always breaks a chase. So these rings have a bypass through one
+// more router, and it's only the bypass that's cut or patched.
+pub fn bypassed_rings(count: Size) -> List<Case> {
+  var rng = random.new(1980)
+  rings(count).map(ring => {
+    remedy: Remedy = if rng.below(2) == 0 { :cut(2 * ring.count) } else { :patch(ring.count) }
+    var faults = copy ring.faults[..]
+    faults.push((When { era: :opening, offset: 1 + rng.below(4) }, :remedy(remedy)))
+    Case { ..ring, extra_links: [(1, 9), (9, 2 + rng.below(4))], faults }
+  })
+}
+
 // Writes one to three remedies in among each case's faults, and as often as not their opposites.
 pub fn with_remedies(cases: [Case]) -> List<Case> {
   var rng = random.new(1980)
@@ -194,8 +213,14 @@ pub fn with_remedies(cases: [Case]) -> List<Case> {
 }
 
 fn draw_remedy(edit rng: random.Rng) -> (Remedy, Remedy) {
-  line = rng.below(36)
-  (:cut(line), :restore(line))
+  (line, router) = (rng.below(36), rng.below(10))
+  match rng.below(12) {
+    0 => (:patch(none), :unpatch(none))
+    1 => (:patch(none), :unpatch(router))
+    2 => (:patch(router), :unpatch(none))
+    3..=5 => (:patch(router), :unpatch(router))
+    else => (:cut(line), :restore(line))
+  }
 }
 
 fn draw_when(edit rng: random.Rng) -> When {

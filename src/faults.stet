@@ -10,6 +10,7 @@ spec fn Network.shows_effect_of(self, action: Action, before: Network) -> Bool {
     :reboot(id) => @has_restarted(id, before) and @changes_only(id, before)
     :reboot_all => every id in 0..@routers.size { @has_restarted(id, before) }
     :cut(_) | :restore(_) => identical(@routers, before.routers)
+    :patch(_) | :patch_all | :unpatch(_) | :unpatch_all => @has_copies_of(before)
   }
 }
 
@@ -20,6 +21,13 @@ spec fn Network.held_by(self, id: Int) -> Update? {
 spec fn Network.changes_only(self, id: Int, before: Network) -> Bool {
   @routers.size == before.routers.size and every other in 0..@routers.size {
     other == id or identical(@routers[other], before.routers[other])
+  }
+}
+
+// No router has taken a copy, or lost one.
+spec fn Network.has_copies_of(self, before: Network) -> Bool {
+  @routers.size == before.routers.size and every id, each in @routers {
+    each.sent == before.routers[id].sent and each.has_copy == before.routers[id].has_copy
   }
 }
 

@@ -11,7 +11,8 @@
 // loop, for the same reason. And a surplus above zero needs an unread update. So once there is one,
 // the loop is locked: it's never quiet again, whoever reads what in whichever order.
 //
-// None of that holds of a loop through a cut line, so such a loop is never locked.
+// None of that holds of a loop through a cut line or a patched router, so such a loop is never
+// locked.
 part of network
 
 // The steps forward in the updates from `next` on.
@@ -38,13 +39,15 @@ spec fn share(sent: [Sent], next: Int, reader: [Sent]) -> Int {
   unread_steps(sent, next) - ahead
 }
 
-// The channel carries a chain between two routers whose copies are on the circle.
+// The channel carries a chain between two routers whose copies are on the circle, and its reader
+// isn't patched.
 spec fn Network.is_steady(self, channel: Int) -> Bool {
   Channel { from, to, next: some(next) } = @channels.get(channel) else return false
   @rules.scheme is not :plain
     and from != to
     and @is_on_circle(from)
     and @is_on_circle(to)
+    and not @routers[to].is_patched
     and is_chain(@routers[from].sent, next)
 }
 
@@ -175,7 +178,7 @@ fn Network.measure_channel(self, channel: Size) -> Int? {
 
   Channel { from, to, next: some(next) } = @channels[channel] else return none
   if @rules.scheme is :plain or from == to or not @routers[from].has_copy { return none }
-  if (try @routers[to].held()).number < 0 { return none }
+  if @routers[to].is_patched or (try @routers[to].held()).number < 0 { return none }
   measure_share(@routers[from].sent, next, @routers[to].sent)
 }
 

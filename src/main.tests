@@ -93,7 +93,8 @@ fn storm_in(input: Str) -> List<Text> {
 
 test "a storm that has just been cured doesn't hide one on a later line, or round a ring"
     with scenarios {
-  cured = "link x y\nat 1 flip y 2 5\nat 1 flip y 5\nat 1 flip y 2\nat 30 cut x y\n"
+  remedy = each("cut x y", "patch x", "patch y")
+  cured = "link x y\nat 1 flip y 2 5\nat 1 flip y 5\nat 1 flip y 2\nat 30 {remedy}\n"
   with_tool(() => {
     expect storm_in(cured + storm_script) == storm_in(storm_script)
     expect storm_in(chase_script + cured) == storm_in(chase_script)
@@ -101,7 +102,7 @@ test "a storm that has just been cured doesn't hide one on a later line, or roun
 }
 
 test "a chase is no longer endless once its ring is broken" with scenarios {
-  input = chase_script + "at 30 cut 6 7"
+  input = chase_script + each("at 30 cut 6 7", "at 30 patch 6")
   with_tool(() => {
     expect verdicts("run - -t 30", input)[0].starts_with("circle: undecided")
     expect verdicts("run -", input)[0].starts_with("circle: drained")
@@ -467,6 +468,9 @@ test "mistakes are refused" with scenarios {
     )
     expect run_command("run -", input: "network line 3\nat 5 cut 1 3\nlink 1 3\n") == refusal(
       "line 2 (at 5 cut 1 3): no network or link line above this one joins those routers"
+    )
+    expect run_command("run -", input: "link a b\nat 1 unplug a") == refusal(
+      "line 2 (at 1 unplug a): after at TICK comes send, flip ROUTER BIT..., reboot ROUTER, reboot all, cut ROUTER ROUTER, restore ROUTER ROUTER, patch ROUTER, patch all, unpatch ROUTER or unpatch all"
     )
     expect run_command("run reboot.txt -t 1")
       == refusal("--ticks would cut off the script's event at tick 2")

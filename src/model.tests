@@ -28,6 +28,7 @@ pub data Model {
   events: List<(When, Fault)>,
   links: List<(Int, Int)>,
   cut_lines: Set<Int> = Set(),
+  patched: Set<Int> = Set(),
   source: Int,
   copies: List<Message?>,
   taken_at: List<Int>,
@@ -40,10 +41,10 @@ pub data Model {
   missing: List<Int> = [0],             // and of routers without the latest news
 }
 
-// Whether a storm can pass between these two.
-pub fn Model.are_linked(self, a: Int, b: Int) -> Bool {
+// Whether each of these two can take updates from the other.
+pub fn Model.can_trade(self, a: Int, b: Int) -> Bool {
   line = @links.find((a, b)) else @links.find((b, a)) else return false
-  not @cut_lines.has(line)
+  not @cut_lines.has(line) and not @patched.has(a) and not @patched.has(b)
 }
 
 fn Model.is_newer(self, a: Message, b: Message) -> Bool {
@@ -97,6 +98,10 @@ fn Model.suffer(edit self, fault: Fault) {
     :reboot_all => for name in 0..@copies.size { @reboot(name) }
     :remedy(:cut(pick)) => @cut(@case.line(pick))
     :remedy(:restore(pick)) => @restore(@case.line(pick))
+    :remedy(:patch(some(pick))) => @patched.add(@case.router(pick))
+    :remedy(:patch(none)) => for name in 0..@copies.size { @patched.add(name) }
+    :remedy(:unpatch(some(pick))) => @patched.retain(name => name != @case.router(pick))
+    :remedy(:unpatch(none)) => @patched = Set()
   }
 }
 
@@ -146,7 +151,7 @@ fn Model.read_one(edit self, name: Int) {
   at = @letters.find_min_by(letter => (letter.to != name, letter.sent, letter.line)) else return
   if @letters[at].to != name or @letters[at].sent == @now { return }
   message = @letters.remove(at).message
-  if @is_dead(message) { return }
+  if @patched.has(name) or @is_dead(message) { return }
   own = @copies[name] else {
     @hold(name, message, :read)
     return
@@ -259,7 +264,7 @@ test "all three schemes' runs agree with the model" (case: Case, when: When, pic
 
 pub fn samples() -> List<Case> {
   untreated = cases.spread(400) + cases.rings(400)
-  untreated + cases.with_remedies(untreated)
+  untreated + cases.with_remedies(untreated) + cases.bypassed_rings(400)
 }
 
 test "so do an even spread of runs" {
@@ -274,6 +279,7 @@ test "the spread has each kind of run" {
   expect runs.any(run => run.now == run.case.last_fault())
   expect runs.any(run => run.missed_flips.size > 1)
   expect runs.any(run => run.copies.size == 1)
+  expect runs.any(run => run.patched.has(run.source) and run.patched.size < run.copies.size)
   expect runs.any(run => run.links.size < run.copies.size - 1)
   expect runs.any(run => 0 < run.missing[run.now] < run.copies.size)
   expect runs.any(run => run.up_to_date_since() is some(tick) and tick > 160)
@@ -288,7 +294,7 @@ fn expect_real_storms(case: Case) {
   for index, edit model in models {
     :endless(storm) = trials[index].verdict else continue
     ring = storm.lock.routers
-    for i, name in ring { expect model.are_linked(name, ring[(i + 1) % ring.size]) }
+    for i, name in ring { expect model.can_trade(name, ring[(i + 1) % ring.size]) }
 
     var earlier = Message { number: storm.circle[storm.circle.size - 1].update.number, news: 0 }
     for entry in storm.circle {
@@ -339,6 +345,18 @@ test "given time, a run on a circle either drains or is proven endless" (
 ) {
   expect not late_verdicts(calm).has(:out_of_time)
   expect not late_verdicts(calm.with_storm(when, pick)).has(:out_of_time)
+}
+
+test "storms of both kinds outlive a cut, and a patch" {
+  var survivors = Set<(Text, Bool)>()
+  for case in samples() {
+    :endless(storm) = late_verdicts(case)[0] else continue
+    (model, is_ring) = (run_all(case)[0], storm.lock.routers.size > 2)
+    if not model.cut_lines.is_empty() { survivors.add(("cut", is_ring)) }
+    if not model.patched.is_empty() { survivors.add(("patch", is_ring)) }
+  }
+
+  expect survivors.size == 4
 }
 
 test "that goes for the spread too, where some storms lock no single line" {

@@ -14,6 +14,10 @@ pub type Action =
   | reboot_all
   | cut(LineId)
   | restore(LineId)
+  | patch(RouterId)
+  | patch_all
+  | unpatch(RouterId)
+  | unpatch_all
 
 pub data Event { tick: Tick, action: Action }
 
@@ -27,7 +31,8 @@ pub data Sent { update: Update, tick: Tick, cause: Cause }
 pub type Router {
   pub readonly sent: List<Sent>,
   has_copy: Bool = true,
-  inputs: List<Size> = [],  // the channels that lead here
+  is_patched: Bool = false,  // so that it drops every update that it reads
+  inputs: List<Size> = [],   // the channels that lead here
 }
 
 // One direction of a line. Every neighbor is sent the same updates, so a queue needs no copies of
@@ -125,6 +130,10 @@ fn Network.apply(edit self, action: Action) {
     :restore(line) => for channel in channels_of(line) {
       if @channels[channel].is_cut() { @channels[channel].bring_up(@routers) }
     }
+    :patch(id) => @routers[id].is_patched = true
+    :patch_all => for edit each in @routers { each.is_patched = true }
+    :unpatch(id) => @routers[id].is_patched = false
+    :unpatch_all => for edit each in @routers { each.is_patched = false }
   }
 }
 
@@ -211,7 +220,8 @@ fn Network.deliver(edit self, input: Size) {
   @channels[input].next = next + 1
 
   role: Role = if to == @source { :source(@news) } else { :relay }
-  if @rules.react(role, @routers[to].held(), arrival, @now) is some(update) {
+  if not @routers[to].is_patched
+      and @rules.react(role, @routers[to].held(), arrival, @now) is some(update) {
     cause: Cause = if update == arrival { :read_from(u32(from), u32(next)) } else { :issued }
     @routers[to].flood(Sent { update, tick: @now, cause })
   }

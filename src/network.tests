@@ -133,3 +133,32 @@ test "restoring a line that works does nothing" {
   network.tick([:send, :send, :send, :restore(0)])
   expect network.waiting() == 3
 }
+
+test "a patched router drops one update a tick, and takes those that are left once it's unpatched" {
+  var network = network_of(each(Scheme.all), :line(2), 7)
+  network.tick([:patch(1), :send, :send, :send])
+  network.tick([])
+  expect network.numbers() == [10, 7] and network.waiting() == 2
+  network.tick([each(Action.unpatch(1), Action.unpatch_all)])
+  expect network.numbers() == [10, 9]
+}
+
+test "a patch outlasts a reboot, and nothing is repeated when it's taken off" {
+  var network = network_of(each(Scheme.all), :line(2), 7)
+  network.tick([:patch_all, each(Action.reboot(1), Action.reboot_all)])
+  network.idle(2)
+  network.tick([:unpatch(1)])
+  expect network.routers[1].held() is none and network.waiting() == 0
+}
+
+test "a patched source doesn't answer a higher number, but still refreshes its own" {
+  var network = network_of(:plain, :line(2), 7)
+  network.tick([:patch_all, :flip(1, [4])])
+  expect network.waiting() == 1
+  network.idle(98)
+  expect network.numbers() == [7, 23]
+  network.idle(100)
+  expect network.numbers() == [8, 23]
+  network.tick([])
+  expect network.numbers() == [9]
+}

@@ -178,7 +178,7 @@ fn lock_lines(line: Str, router: Int, run: Model) -> List<Text> {
   match numbers_in(line) {
     [a, b, count] => {
       (one, other) = (router_named(a, run), router_named(b, run))
-      expect run.are_linked(one, other) and (router == one or router == other) and count >= 1
+      expect run.can_trade(one, other) and (router == one or router == other) and count >= 1
       laps = count.with_noun("whole lap", "whole laps")
       [
         "The updates waiting between {a} and {b} run {laps} ahead of those two routers.",
@@ -187,7 +187,7 @@ fn lock_lines(line: Str, router: Int, run: Model) -> List<Text> {
     }
     [size, a, b, c, count] => {
       expect 3 <= size <= run.copies.size and count >= 1 and a != c
-      expect [a, c].all(end => run.are_linked(router_named(end, run), router_named(b, run)))
+      expect [a, c].all(end => run.can_trade(router_named(end, run), router_named(b, run)))
       laps = count.with_noun("whole lap", "whole laps")
       [
         "The updates waiting on a loop of {size} routers, through {a}, {b} and {c}, run {laps} ahead of them.",

@@ -36,7 +36,7 @@ pub table Mistake  | advice: Str {
   bad_lifetime     | "a lifetime is a number of ticks from 4 to 4,294,967,296"
   bad_tick         | "a tick is a number from 1 to 9,800"
   too_many_events  | "a script has at most 1,000 events"
-  bad_event        | "after at TICK comes send, flip ROUTER BIT..., reboot ROUTER, reboot all, cut ROUTER ROUTER or restore ROUTER ROUTER"
+  bad_event        | "after at TICK comes send, flip ROUTER BIT..., reboot ROUTER, reboot all, cut ROUTER ROUTER, restore ROUTER ROUTER, patch ROUTER, patch all, unpatch ROUTER or unpatch all"
   bad_bit          | "the bits are numbered from 0 to 5, and are worth 1, 2, 4, 8, 16 and 32"
   unknown_router   | "no network or link line above this one has that router"
   unknown_line     | "no network or link line above this one joins those routers"
@@ -148,6 +148,10 @@ fn Script.parse_action(self, words: [Str]) -> Action {
     ["flip", name, _, ..] => :flip(@find_router(name), words[2..].map(word => parse_bit(word)))
     ["cut", a, b] => :cut(@find_line(a, b))
     ["restore", a, b] => :restore(@find_line(a, b))
+    ["patch", "all"] => :patch_all
+    ["patch", name] => :patch(@find_router(name))
+    ["unpatch", "all"] => :unpatch_all
+    ["unpatch", name] => :unpatch(@find_router(name))
     else => fail Mistake.bad_event
   }
 }

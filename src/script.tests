@@ -71,6 +71,10 @@ test mistake_in {
   "link a b\nat 1 restore c a"       => :unknown_router
   "link a b\nat 1 cut a a"           => :unknown_line
   "network line 3\nat 1 restore 1 3" => :unknown_line
+  "link a b\nat 1 patch"             => :bad_event
+  "link a b\nat 1 unpatch a b"       => :bad_event
+  "link a b\nat 1 patch c"           => :unknown_router
+  "link a b\nat 1 unpatch ALL"       => :unknown_router
 }
 
 expect parse("link a b\n\nat") fails :bad_line(3, "at", :bad_tick)
@@ -121,6 +125,14 @@ test "so do their lines, and a link that goes over both limits has too many rout
   fullest = "network ring 1000\n" + chords.join("")
   expect_whole_or_refused(fullest, 1000, 5000)
   expect parse(fullest + "link 1 extra") fails :bad_line(4002, _, :too_many_routers)
+}
+
+test "remedies count toward the limits, even if they do nothing" {
+  remedy = each("cut a b", "restore a b", "patch a", "patch all", "unpatch a", "unpatch all")
+  full = "link a b\n" + "at 9800 {remedy}\n".repeat(1000)
+  expect parse(full).events.size == 1000
+  expect mistake_in("{full}at 1 {remedy}") == :too_many_events
+  expect mistake_in("link a b\nat 9801 {remedy}") == :bad_tick
 }
 
 test "the thousandth event is kept, and the next is refused" {
