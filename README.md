@@ -94,6 +94,10 @@ the number after that one. On the circle it acts like any other router.
   refreshes keep the queues busy from the last event on, it takes a longer `lifetime`, as the report
   says.
 
+If a run ends with any line cut or router patched, the report says how many under its heading, and
+each ENDLESS verdict says how many routers have an update waiting. A loop through a cut line or a
+patched router isn't locked, but a storm can live on in the rest of the network.
+
 ## What's proved
 
 These hold for every script once it has been read, and every run that finishes.

@@ -248,6 +248,15 @@ pub fn Network.waiting(self) -> Int {
   @channels.sum(channel => @queue_size(channel))
 }
 
+// How many routers have an update waiting for them.
+pub fn Network.busy_routers(self) -> Int {
+  @routers.count(each => each.inputs.any(input => @queue_size(@channels[input]) > 0))
+}
+
+pub fn Network.cut_lines(self) -> Int { @channels.count(channel => channel.is_cut()) / 2 }
+pub fn Network.patched_routers(self) -> Int { @routers.count(each => each.is_patched) }
+pub fn Network.has_cut_or_patch(self) -> Bool { @cut_lines() > 0 or @patched_routers() > 0 }
+
 // How many routers hold the source's latest news.
 pub fn Network.up_to_date(self) -> Int {
   @routers.count(

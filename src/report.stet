@@ -22,7 +22,15 @@ pub fn compare(script: Script, trials: [Trial]) -> Text {
   lines = topology.links.size.with_noun("line", "lines")
   events = script.events.size.with_noun("event", "events")
   heading = "All three schemes face one script: {events} on {routers} and {lines}, for {ticks}.\n"
-  ([heading, chart(trials)] + trials.map(each => outcome(script, each))).join("\n")
+  remedies = remedies_line(trials[0].network)
+  ([heading + remedies, chart(trials)] + trials.map(each => outcome(script, each))).join("\n")
+}
+
+fn remedies_line(network: Network) -> Text {
+  if not network.has_cut_or_patch() { return "" }
+  lines = network.cut_lines().with_noun("line", "lines")
+  routers = network.patched_routers().with_noun("router", "routers")
+  "It ends with {lines} cut and {routers} patched.\n"
 }
 
 // A column of bars for each scheme, all on one scale.
@@ -90,6 +98,12 @@ fn outcome(script: Script, run: Trial) -> Text {
   if network.rules.scheme is :plain {
     lines.push(
       "The source refreshes its update every {network.rules.refresh_interval()} ticks, so that it doesn't age out."
+    )
+  }
+
+  if run.verdict is :endless(_) and network.has_cut_or_patch() {
+    lines.push(
+      "Updates are waiting for {network.busy_routers()} of {network.routers.size} routers."
     )
   }
 

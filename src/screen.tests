@@ -11,7 +11,7 @@ pub fn expect_true_of(output: Str, runs: [Model], watched: Model) {
   parts = output.split_text("\n\n").list()
   expect parts.size == 6
   expect_timeline(parts[0].lines(), watched)
-  expect parts[1] == heading(watched)
+  expect parts[1] == heading(watched) + remedies(watched)
   expect_chart(parts[2].lines(), runs)
   for index, run in runs { expect_outcome(parts[3 + index].lines(), run) }
 }
@@ -50,6 +50,13 @@ fn heading(run: Model) -> Text {
   lines = run.links.size.with_noun("line", "lines")
   ticks = run.now.with_noun("tick", "ticks")
   "All three schemes face one script: {events} on {routers} and {lines}, for {ticks}."
+}
+
+fn remedies(run: Model) -> Text {
+  if run.cut_lines.is_empty() and run.patched.is_empty() { return "" }
+  lines = run.cut_lines.size.with_noun("line", "lines")
+  routers = run.patched.size.with_noun("router", "routers")
+  "\nIt ends with {lines} cut and {routers} patched."
 }
 
 fn eighths_in(bar: Str) -> Int {
@@ -115,6 +122,11 @@ fn expect_outcome(lines: [Str], run: Model) {
     expected.push(
       "The source refreshes its update every {interval} ticks, so that it doesn't age out."
     )
+  }
+
+  if lines[0].contains("ENDLESS") and not remedies(run).is_empty() {
+    readers = Set.of(run.letters.map(letter => letter.to))
+    expected.push("Updates are waiting for {readers.size} of {run.copies.size} routers.")
   }
 
   expected.push(match run.up_to_date_since() {
