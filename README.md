@@ -7,10 +7,11 @@ and for a storm that can never end, prints the circle of updates that's going ro
 
     stet build && cp tmp/main tmp/floods && cd tmp
 
-    ./floods list                                   # the six exhibits
+    ./floods list                                   # the eight exhibits
     ./floods play 1980                              # the storm
     ./floods play 1980 --watch circle --ticks 30    # every router's numbers, tick by tick
     ./floods play 1980 --also 'at 80 reboot all'    # try a remedy
+    ./floods play the-patch                         # the remedy that ended the real storm
     ./floods show 1980 > mine.txt                   # start a script of your own
     ./floods run mine.txt
 

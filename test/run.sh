@@ -33,6 +33,8 @@ expect_text out '#8 beats #44'
 expect_text out '*40 *8 *40 *44'
 "$PROGRAM" play 1980 --also 'at 80 reboot all' > out
 expect_text out 'circle: drained.'
+"$PROGRAM" play the-patch > out
+expect_text out 'circle: drained.'
 "$PROGRAM" show 1980 > mine.txt
 "$PROGRAM" run mine.txt > out
 expect_text out 'circle: ENDLESS'
