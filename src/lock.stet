@@ -168,7 +168,7 @@ fn Network.lock_on(self, path: [Size]) -> Lock? {
 
   if surplus <= 0 { return none }
   proof surplus_is_whole_laps(self, path)
-  routers = path.map(channel => @channels[channel].from)
+  routers: List<RouterId> = path.map(channel => @channels[channel].from)
   Lock { channels: path, routers, laps: surplus / numbering.circle_size }
 }
 

@@ -38,14 +38,15 @@ pub type Router {
 // One direction of a line. Every neighbor is sent the same updates, so a queue needs no copies of
 // them: it's the sender's `sent`, from `next` on. A line that's cut has no queues, and so no
 // `next`.
-data Channel { from: RouterId, to: RouterId, next: Size? }
+// Each tick goes through all of these twice, so they're small too.
+data Channel { from: u16, to: u16, next: u32? }
 
 fn Channel.is_cut(self) -> Bool { @next is none }
 
 // Starts the queue afresh, with just the copy that its sender holds, if there is one.
 fn Channel.bring_up(edit self, routers: [Router]) {
   sender = routers[@from]
-  @next = sender.sent.size - if sender.has_copy { 1 } else { 0 }
+  @next = u32(sender.sent.size - if sender.has_copy { 1 } else { 0 })
 }
 
 pub type Network {
@@ -89,7 +90,7 @@ pub fn Network.new(rules: Rules, topology: Topology, source: RouterId, number: N
   for link in topology.links {
     for (from, to) in [(link.a, link.b), (link.b, link.a)] {
       routers[to].inputs.push(channels.size)
-      channels.push(Channel { from, to, next: 1 })
+      channels.push(Channel { from: u16(from), to: u16(to), next: 1 })
     }
   }
 
@@ -222,7 +223,7 @@ fn Network.deliver(edit self, input: Size) {
   role: Role = if to == @source { :source(@news) } else { :relay }
   if not @routers[to].is_patched
       and @rules.react(role, @routers[to].held(), arrival, @now) is some(update) {
-    cause: Cause = if update == arrival { :read_from(u32(from), u32(next)) } else { :issued }
+    cause: Cause = if update == arrival { :read_from(from, next) } else { :issued }
     @routers[to].flood(Sent { update, tick: @now, cause })
   }
 
