@@ -24,12 +24,16 @@ proof fn sending_adds_steps(sent: [Sent], next: Int, reader: [Sent], taken: Sent
   prove (sent + [taken])[..sent.size] == sent
 }
 
-// What reading an update with this number does to a router whose own number is on the circle.
+// What reading an update with this number does to a router whose own number is on the
+// circle.
 spec fn reacts(before: Router, after: Router, number: Number) -> Bool {
   if not before.has_copy or before.sent.is_empty() { return true }
   own = before.sent[before.sent.size - 1].update.number
   if own < 0 { return true }
-  if not Scheme.lollipop.beats(number, own) { return after.has_copy and after.sent == before.sent }
+  if before.is_patched or not Scheme.lollipop.beats(number, own) {
+    return after.has_copy and after.sent == before.sent
+  }
+
   after.has_copy
     and after.sent.size == before.sent.size + 1
     and after.sent == before.sent + [after.sent[before.sent.size]]
@@ -55,6 +59,7 @@ spec fn is_delivery(before: Network, after: Network, input: Int) -> Bool {
     and (every i in 0..after.routers.size {
       i == to or identical(after.routers[i], before.routers[i])
     })
+    and after.routers[to].is_patched == before.routers[to].is_patched
     and (before.rules.scheme is :plain
       or reacts(
         before.routers[to],
