@@ -2,8 +2,8 @@
 
 A museum exhibit of routing floods. In 1980, three copies of one routing update, numbered 8, 40 and
 44, each looked newer than the last, and swamped the ARPANET. The command `floods` plays a script of
-flipped bits and reboots under three ways of numbering updates, charts their queues side by side,
-and for a storm that can never end, prints the circle of updates that's going round in it.
+faults and remedies under three ways of numbering updates, charts their queues side by side, and
+for a storm that can never end, prints the circle of updates that's going round in it.
 
     stet build && cp tmp/main tmp/floods && cd tmp
 
@@ -107,9 +107,15 @@ These hold for every script once it has been read, and every run that finishes.
   network, and meets every event once, at its tick and in order, and no others. A flip changes just
   those bits of that router's copy, or is noted as missed. A reboot wipes that router's copy, and
   `reboot all` wipes every one. A limit is refused exactly when it would cut off an event.
+- **The same remedies.** Those events include the remedies. Under each scheme, a line is cut, or a
+  router patched, exactly when the latest remedy for it says so. A cut or a restore changes no
+  router and no other line. A restored line starts with one update waiting from each end that holds
+  a copy, and restoring a working one changes nothing. A patch changes no copy and no queue.
+- **Remedies hold.** Nothing waits on a cut line, and nothing is read from one. A patched router
+  takes nothing from what it reads, and doesn't answer it.
 - **ENDLESS means endless.** A scheme's verdict begins with that word only if its script is over and
   it ended with a locked loop. A network with a locked loop still has an update waiting after any
-  number of further ticks, unless a new event intervenes.
+  number of further ticks, whatever is cut or patched elsewhere, unless a new event intervenes.
 - **The circle is real.** Each of its updates beats the one before it, and the first beats the last.
   They are consecutive entries in the record of a router on the locked loop, and each is still waiting
   on that loop when the run ends. Each gets a row with its tick, its number and the number that it
@@ -132,19 +138,21 @@ These hold for every script once it has been read, and every run that finishes.
 
 Generated scripts are run through the command, and each line that it prints is checked against a
 separate, slow model (src/model.tests and src/screen.tests). They have 1 to 10 routers that needn't
-be connected, up to 12 events as late as tick 306, and the default lifetime or one of up to 240.
+be connected, up to 18 events as late as tick 306, and the default lifetime or one of up to 240.
 That covers:
 
-- Reading a script, and wiring its lines into queues. Mistakes, and shapes other than lines and
-  rings, have fixed examples.
+- Reading a script, wiring its lines into queues, and finding the line that a `cut` or a `restore`
+  names. Mistakes, and shapes other than lines and rings, have fixed examples.
 - Which update a router reads next, what a reboot does to the queues, and the source's timers.
 - Where drained ends and overloaded begins.
 - Who has the latest news, and since when.
+- The counts of cut lines, of patched routers and of routers with updates waiting.
 - Where a circle's updates began. That the router named came by such an update without reading it
   is checked on every call.
 - The printed chart, the circle's table, `--watch` and the rest of the wording. The printed number of
   laps has fixed examples.
 - That storms are found: given time, generated runs on a circle all drain or are proven endless.
+  Some of those storms outlive a cut or a patch, on one line or round a ring.
 - That following an undecided verdict's advice leads to a verdict.
 
 Line endings have generated scripts of their own. Fixed examples on both sides of each limit check

@@ -1,6 +1,6 @@
 // The simulated network: routers that follow the rules, the queues between them, and the faults
 // and remedies that can befall them. Nothing in it is random.
-part faults, lock, record, proofs/lock
+part faults, lock, record, remedies, proofs/lock
 
 import graph
 import ./numbering { Bit, Number, Scheme }
@@ -60,6 +60,8 @@ pub type Network {
   pub readonly faced: ProofOnly<List<Event>> = proof_only([]),  // all that `apply` has done to it
 }
   claim every id, each in @routers { each.is_lawful(@rules, @faced, id, @now) }
+  claim every id, each in @routers { each.is_patched == is_left_patched(@faced, id) }
+  claim every i, channel in @channels { channel.is_cut() == is_left_cut(@faced, i / 2) }
   claim every method {
     @rules == old @rules and @source == old @source and @extends(old self)
   }
@@ -101,14 +103,26 @@ pub fn Network.new(rules: Rules, topology: Topology, source: RouterId, number: N
 // update.
 pub fn Network.tick(edit self, actions: [Action]) {
   claim if actions.is_empty() { @keeps_locks_of(old self) }
+  claim @heeds_remedies_since(old self)
+  claim every i, channel in @channels {
+    if is_left_cut(@faced, i / 2) { @unread_on(channel) == 0 }
+  }
+
   claim @now == old @now + 1
   claim @faced == old @faced + actions.map(action => Event { tick: @now, action })
 
   @now += 1
-  for action in actions { @apply(action) }
+  for action in actions {
+    invariant @has_read_nothing_since(old self)
+
+    @apply(action)
+  }
 
   @run_timers()
+  prove @has_read_nothing_since(old self)
   for id in 0..@routers.size {
+    invariant @heeds_remedies_since(old self)
+
     if @oldest_input(id) is some(channel) { @deliver(channel) }
   }
 }
@@ -116,6 +130,7 @@ pub fn Network.tick(edit self, actions: [Action]) {
 fn Network.apply(edit self, action: Action) {
   claim @faced == old @faced + [Event { tick: @now, action }]
   claim @shows_effect_of(action, old self)
+  claim @has_read_nothing_since(old self)
 
   @faced = proof_only(@faced + [Event { tick: @now, action }])
   match action {
@@ -186,6 +201,7 @@ fn Network.reboot(edit self, id: RouterId) {
 
 fn Network.run_timers(edit self) {
   claim @keeps_locks_of(old self)
+  claim @has_read_nothing_since(old self)
 
   for id in 0..@routers.size {
     if @routers[id].held() is some(update) and @rules.has_expired(update, @now) {
@@ -214,7 +230,14 @@ fn Network.oldest_input(self, id: RouterId) -> Size? {
 
 // Has a router read the next update on one of its channels.
 fn Network.deliver(edit self, input: Size) {
+  proved require not is_left_cut(@faced, input / 2)
   claim @keeps_locks_of(old self)
+  claim @heeds_remedies_since(old self)
+
+  // A patched router doesn't even answer what it reads.
+  claim every id, each in old @routers {
+    if is_left_patched(@faced, id) { identical(@routers[id], each) }
+  }
 
   Channel { from, to, next: some(next) } = @channels[input] else panic("a cut line has no queue")
   arrival = @routers[from].sent[next].update
