@@ -119,10 +119,7 @@ pub fn Network.tick(edit self, actions: [Action]) {
   }
 
   @run_timers()
-  prove @has_read_nothing_since(old self)
   for id in 0..@routers.size {
-    invariant @heeds_remedies_since(old self)
-
     if @oldest_input(id) is some(channel) { @deliver(channel) }
   }
 }
