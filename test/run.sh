@@ -83,6 +83,19 @@ plain: drained. The queues were empty at tick 9864.
   Every router has had the latest news since tick 9863.
 END
 
+# A storm among the most routers and lines, with remedies for all the other events that fit.
+{
+  printf 'network ring 1000\nsource 1 44\n'
+  awk 'BEGIN { for (n = 0; n < 1000; n++) for (k = 2; k <= 5; k++) print "link", n + 1, (n + k) % 1000 + 1 }'
+  printf 'at 5 flip 2 %s\n' 2 5 5 2
+  awk 'BEGIN { for (n = 1; n <= 498; n++) print "at 600 patch", n, "\nat 600 cut", n + 500, n + 501 }'
+} > treated
+"$PROGRAM" run treated --ticks 10000 > out
+expect_text out '1,000 events on 1,000 routers and 5,000 lines, for 10,000 ticks.'
+expect_text out 'It ends with 498 lines cut and 498 routers patched.'
+expect_text out 'circle: ENDLESS'
+expect_text out 'between 499 and 500'
+
 # A huge script is refused at its first line too many, and its writer never gets to finish.
 for ending in '\n' '\r'; do
   code=0
