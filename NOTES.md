@@ -1,7 +1,10 @@
 # Notes
 
 ## Open questions about the spec
-None.
+- Should a peek have a word of its own for a storm that only a later event could end? The ticket for
+  `--peek` judges tick N from the events up to N alone. That would call the storm in `the-patch`
+  ENDLESS at tick 79, under a report that says it drained, and so break rule 2. The rule is kept:
+  while any event is still to come, a peek says `undecided` where it would have said `ENDLESS`.
 
 ## Rules that must always hold
 1. A circle that I'm shown is real. Its updates were in this run, and each beats the one before it,
@@ -9,7 +12,7 @@ None.
    on, so all of its updates are still waiting, whatever has been cut or patched.
 2. If I'm told that a run is endless, its queues would never empty, however long I waited. Running
    out of time is never enough, and none of the script's events is still to come. That holds with
-   any cuts and patches.
+   any cuts and patches, and in a peek too.
 3. All three schemes face the same faults and remedies, at the same routers, lines and ticks.
 4. Unless it's damaged, rebooted or aged out, a router's copy gives way only to one that beats it.
 5. Plain numbers never go round in a circle, and nor does the straight starting run.
@@ -19,6 +22,8 @@ None.
    They are 1,000 routers, 5,000 lines, 1,000 events, none later than tick 9,800, and 10,000 ticks.
 9. Nothing waits on or crosses a line while it's cut, and a router takes nothing from what it reads
    while it's patched.
+10. The count in a peek is what was really waiting at that tick, in the run that's reported above it.
+11. Peeking changes nothing in the rest of the output.
 
 ## Other rules that a user would notice
 - Only one router's updates are simulated: the source's.
@@ -63,3 +68,7 @@ None.
 - A router's name has only A to Z in either case, digits, `-` and `_`, and isn't `all`.
 - A network needn't be connected. Routers that are cut off just miss the news.
 - `--watch` leaves out ticks in which no router took a number, and doesn't show copies being lost.
+- A peek's `drained` and `overloaded` count from the latest event up to its tick, so a later event
+  can undo them. As in the report, a drained scheme may have a refresh waiting.
+- "--peek is past the run's last tick, 1000" writes the tick without a comma. If `--ticks` would also
+  cut off an event, that's the mistake that's reported.
