@@ -8,7 +8,7 @@ import ./numbering { Scheme }
 import ./report
 import ./script { Draft, Script, ScriptError }
 import ./timeline
-import ./trial { Limit, LimitTooEarly }
+import ./trial { Limit, LimitTooEarly, PeekTooLate }
 
 // The Update That Never Died: floods a network under three ways of numbering updates.
 type Command =
@@ -75,6 +75,7 @@ fn main() -> u8 {
       ScriptError(:bad_line(number, line, mistake)) =>
         "line {number} ({line.trim()}): {mistake.advice}"
       LimitTooEarly(early) => "--ticks would cut off the script's event at tick {early.last_event}"
+      PeekTooLate(late) => "--peek is past the run's last tick, {late.last_tick}"
     })
   }
 

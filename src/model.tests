@@ -192,7 +192,9 @@ fn Model.tick(edit self) {
 }
 
 // The case's run under each scheme.
-pub fn run_all(case: Case) -> List<Model> {
+pub fn run_all(case: Case) -> List<Model> { run_until(case, case.limit()) }
+
+pub fn run_until(case: Case, last_tick: Int) -> List<Model> {
   routers = case.names().size
   original = Message { number: case.start(), news: 0, trail: [(case.start(), "the original")] }
   ["circle", "lollipop", "plain"].map(scheme => {
@@ -206,7 +208,7 @@ pub fn run_all(case: Case) -> List<Model> {
       taken_at: List.filled(routers, 0),
     }
 
-    for _ in 0..case.limit() { model.tick() }
+    for _ in 0..last_tick { model.tick() }
     model
   })
 }
@@ -214,7 +216,7 @@ pub fn run_all(case: Case) -> List<Model> {
 pub type Ending = drained(Int) | overloaded(Int) | busy
 
 pub fn Model.ending(self) -> Ending {
-  settled = max(@case.last_fault(), 1)
+  settled = @events.map(event => event.0.tick()).filter(tick => tick <= @now).max() else 1
   lull = @waiting[settled..].find(0) else return :busy
   last_empty = @waiting.find_last_where(size => size == 0) else panic("there was a lull")
   if @now - last_empty > @case.life() / 2 {
@@ -227,6 +229,14 @@ pub fn Model.ending(self) -> Ending {
 pub fn Model.up_to_date_since(self) -> Int? {
   last_gap = @missing.find_last_where(count => count > 0) else return 0
   if last_gap == @now { none } else { last_gap + 1 }
+}
+
+fn Model.allows(self, verdict: trial.Verdict) -> Bool {
+  match @ending() {
+    :busy => verdict is :endless(_) | :out_of_time
+    :overloaded(tick) => verdict == :overloaded(tick)
+    :drained(tick) => verdict == :drained(tick)
+  }
 }
 
 fn expect_agreement(case: Case) {
@@ -249,11 +259,7 @@ fn expect_agreement(case: Case) {
           .map(each => (each.tick, each.message.number))
     }
 
-    expect match model.ending() {
-      :busy => actual.verdict is :endless(_) | :out_of_time
-      :overloaded(tick) => actual.verdict == :overloaded(tick)
-      :drained(tick) => actual.verdict == :drained(tick)
-    }
+    expect model.allows(actual.verdict)
   }
 }
 
@@ -363,4 +369,56 @@ test "that goes for the spread too, where some storms lock no single line" {
   verdicts = samples().flat_map(case => late_verdicts(case))
   expect not verdicts.has(:out_of_time)
   expect verdicts.count(each => each is :endless(storm) and storm.lock.routers.size > 2) >= 5
+}
+
+fn peeks_at(case: Case, tick: Int) -> List<trial.Peek> {
+  trial.run_all(script.parse(case.text()), case.limit(), tick).filter_map(run => run.peek)
+}
+
+fn expect_true_peeks(case: Case, tick: Int) {
+  (peeks, whole_runs) = (peeks_at(case, tick), run_all(case))
+  for index, model in run_until(case, tick) {
+    (peek, from_then_on) = (peeks[index], whole_runs[index].waiting[tick..])
+    expect peek.tick == tick and peek.waiting == from_then_on[0] and model.allows(peek.verdict)
+    if peek.verdict is :endless(_) { expect tick >= case.last_fault() and not from_then_on.has(0) }
+  }
+
+  // The model can't tell endless from undecided, but a run that stops at that tick can.
+  if tick >= case.last_fault() {
+    expect peeks.map(peek => peek.verdict)
+      == trial.run_all(script.parse(case.text()), tick).map(run => run.verdict)
+  }
+}
+
+test "a peek agrees with the model, and is never endless in a run that empties later" (
+  calm: Case,
+  when: When,
+  pick: Pick,
+  moment: When,
+) {
+  for case in [calm, calm.with_storm(when, pick)] {
+    expect_true_peeks(case, min(moment.tick(), case.limit()))
+  }
+}
+
+test "so do peeks all through the spread, which has each kind" {
+  set_time_limit(120s)
+  var seen = Set<(Int, Bool)>()
+  for index, case in samples() {
+    tick = 1 + index * 37 % case.limit()
+    expect_true_peeks(case, tick)
+    for peek in peeks_at(case, tick) {
+      kind = match peek.verdict {
+        :drained(_) => 0
+        :overloaded(_) => 1
+        :out_of_time => 2
+        :endless(_) => 3
+      }
+
+      seen.add((kind, tick < case.last_fault()))
+    }
+  }
+
+  // Each verdict, before and after the last event, except endless before it.
+  expect seen.size == 7 and not seen.has((3, true))
 }

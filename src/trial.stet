@@ -14,7 +14,7 @@ pub const max_ticks = 10_000
 pub type Limit = Int where 1 <= it <= max_ticks, "must be 1 to 10,000"
 
 pub type Verdict =
-  | drained(Tick)  // the first tick, from the script's last event on, that left every queue empty
+  | drained(Tick)     // the first tick, from the latest event on, that left every queue empty
   | overloaded(Tick)  // they drained, but refreshes have kept them busy since this tick
   | endless(Storm)
   | out_of_time  // which says nothing about what would have come next
@@ -22,11 +22,15 @@ pub type Verdict =
 // The most updates that were waiting after any of these ticks.
 pub data Span { first: Tick, last: Tick, peak: Int }
 
+// How things stood at the end of one tick, judged from the ticks and events up to then.
+pub data Peek { tick: Tick, verdict: Verdict, waiting: Int }
+
 pub data Trial {
   network: Network,  // as the run left it
   spans: List<Span>,
   verdict: Verdict,
   up_to_date_since: Tick?,  // from when every router has had the latest news
+  peek: Peek?,
 }
 
 // The run went on to the limit under this scheme, and met each of the script's events once, in
@@ -60,6 +64,7 @@ pub spec fn is_fair_comparison(trials: [Trial], script: Script, limit: Tick) -> 
 }
 
 pub type LimitTooEarly { pub last_event: Tick }
+pub type PeekTooLate { pub last_tick: Tick }
 
 // A round number that leaves some time after the script's last event.
 pub fn default_limit(script: Script) -> Limit {
@@ -69,8 +74,10 @@ pub fn default_limit(script: Script) -> Limit {
   (script.last_tick() + 200).round_up(100)
 }
 
-pub fn run_all(script: Script, limit: Limit) -> List<Trial> {
-  claim fails == any event in script.events { event.tick > limit }
+pub fn run_all(script: Script, limit: Limit, peek_at: Limit? = none) -> List<Trial> {
+  claim fails
+    == ((any event in script.events { event.tick > limit })
+      or (peek_at is some(tick) and tick > limit))
   claim if succeeds { is_fair_comparison(result, script, limit) }
   claim if succeeds {
     every trial in result { trial.network.now <= 10_000 }
@@ -78,17 +85,18 @@ pub fn run_all(script: Script, limit: Limit) -> List<Trial> {
 
   // An event that was cut off might have changed any verdict.
   if script.last_tick() > limit { fail LimitTooEarly { last_event: script.last_tick() } }
-  Scheme.all.map(scheme => run(script, scheme, limit))
+  if peek_at is some(tick) and tick > limit { fail PeekTooLate { last_tick: limit } }
+  Scheme.all.map(scheme => run(script, scheme, limit, peek_at))
 }
 
-fn run(script: Script, scheme: Scheme, limit: Limit) -> Trial {
+fn run(script: Script, scheme: Scheme, limit: Limit, peek_at: Limit?) -> Trial {
   proved require every event in script.events { event.tick <= limit }
   claim result.is_run_of(script, scheme, limit) and result.is_honest()
   claim result.is_accurate(script)
 
   rules = Rules { scheme, lifetime: script.lifetime }
   var network = Network(rules, script.topology, script.source, script.number)
-  var spans = List<Span>(), next_event: Size = 0
+  var spans = List<Span>(), next_event: Size = 0, peek: Peek? = none
   var drained_at: Tick? = none, last_empty: Tick = 0, up_to_date_since: Tick? = 0
   for tick in 1..limit + 1 {
     invariant network.rules == rules and network.now == tick - 1
@@ -108,18 +116,23 @@ fn run(script: Script, scheme: Scheme, limit: Limit) -> Trial {
       is_busy(script, scheme, settled(script), tick - 1)
     }
 
-    network.tick(take_actions(script, edit next_event, tick))
+    actions = take_actions(script, edit next_event, tick)
+    network.tick(actions)
     waiting = network.waiting()
     prove waiting == waiting_after(script, scheme, tick)
     record(edit spans, limit.ceil_div(max_spans), tick, waiting)
     if waiting == 0 { last_empty = tick }
-    if drained_at is none and waiting == 0 and tick >= script.last_tick() { drained_at = tick }
+    if not actions.is_empty() { drained_at = none }
+    if drained_at is none and waiting == 0 { drained_at = tick }
     is_up_to_date = network.up_to_date() == network.routers.size
     up_to_date_since = if is_up_to_date { up_to_date_since else tick } else { none }
+    if peek_at is some(wanted) and tick == wanted {
+      peek = Peek { tick, verdict: judge(script, network, drained_at, last_empty), waiting }
+    }
   }
 
-  verdict = judge(network, drained_at, last_empty)
-  Trial { network, spans, verdict, up_to_date_since }
+  verdict = judge(script, network, drained_at, last_empty)
+  Trial { network, spans, verdict, up_to_date_since, peek }
 }
 
 // The events from this index on are those that come at this tick or later.
@@ -144,13 +157,15 @@ fn take_actions(script: Script, edit next_event: Size, tick: Tick) -> List<Actio
   actions
 }
 
-fn judge(network: Network, drained_at: Tick?, last_empty: Tick) -> Verdict {
+fn judge(script: Script, network: Network, drained_at: Tick?, last_empty: Tick) -> Verdict {
   if drained_at is some(tick) {
     // A run may happen to end during a refresh. It's only a backlog if that outlasts the next one.
     has_backlog = network.now - last_empty > network.rules.refresh_interval()
     return if has_backlog { :overloaded(last_empty) } else { :drained(tick) }
   }
 
+  // No storm is endless while an event that might cure it is still to come.
+  if network.now < script.last_tick() { return :out_of_time }
   if storm.find(network) is some(found) { :endless(found) } else { :out_of_time }
 }
 

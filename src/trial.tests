@@ -27,6 +27,29 @@ test "a remedy counts wherever it's written, even in the run's last tick" {
   expect trials_of(cured, 52)[0].verdict == :drained(52)
 }
 
+// Under circle, in a run of 60 ticks.
+fn peek_of(text: Str, tick: Limit) -> Peek {
+  run_all(script.parse(text), 60, tick)[0].peek else panic("it was asked for")
+}
+
+test "a peek counts from the latest event up to its tick" {
+  text = "link a b\nat 10 send\nat 50 send"
+  expect peek_of(text, 9) == Peek { tick: 9, verdict: :drained(1), waiting: 0 }
+  expect peek_of(text, 10) == Peek { tick: 10, verdict: :out_of_time, waiting: 1 }
+  expect peek_of(text, 49) == Peek { tick: 49, verdict: :drained(12), waiting: 0 }
+  expect peek_of(text, 50) == Peek { tick: 50, verdict: :out_of_time, waiting: 1 }
+  expect peek_of(text, 60) == Peek { tick: 60, verdict: :drained(52), waiting: 0 }
+  expect peek_of(text, 61) fails PeekTooLate { last_tick: 60 }
+}
+
+test "a peek isn't endless while an event is still to come, even a harmless one" {
+  storm = "link a b\nsource a 44\nat 1 flip b 2 5\nat 1 flip b 5\nat 1 flip b 2"
+  expect peek_of(storm, 49).verdict is :endless(_)
+  expect peek_of("{storm}\nat 50 reboot all", 49).verdict == :out_of_time
+  expect peek_of("{storm}\nat 50 unpatch a", 49).verdict == :out_of_time
+  expect peek_of("{storm}\nat 50 unpatch a", 50).verdict is :endless(_)
+}
+
 test "the spans cover every tick" {
   spans = trials_of("network star 4\nat 4 send", 11)[0].spans
   expect spans.map(span => (span.first, span.last, span.peak))
