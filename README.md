@@ -12,6 +12,7 @@ for a storm that can never end, prints the circle of updates that's going round 
     ./floods play 1980 --watch circle --ticks 30    # every router's numbers, tick by tick
     ./floods play 1980 --also 'at 80 reboot all'    # try a remedy
     ./floods play the-patch                         # the remedy that ended the real storm
+    ./floods play the-patch --peek 89               # how things stood at one tick
     ./floods show 1980 > mine.txt                   # start a script of your own
     ./floods run mine.txt
 
@@ -98,6 +99,22 @@ the number after that one. On the circle it acts like any other router.
 If a run ends with any line cut or router patched, the report says how many under its heading, and
 each ENDLESS verdict says how many routers have an update waiting. A loop through a cut line or a
 patched router isn't locked, but a storm can live on in the rest of the network.
+
+## Peeking at one tick
+
+With `--peek N`, `play` and `run` print all that they would without it, and then how each scheme
+stood at the end of tick N. This is how `play the-patch --peek 89` ends:
+
+    At the end of tick 89:
+      circle: undecided, with 75 updates waiting.
+      lollipop: undecided, with 75 updates waiting.
+      plain: drained, with 0 updates waiting.
+
+The verdict is judged as at the end of a run, from the ticks and events up to and including N, so a
+peek at the last tick agrees with the report. But a storm is only ENDLESS once none of the script's
+events is still to come, since one might cure it. Until then it's undecided.
+
+N is from 1 to the run's time limit, which a peek doesn't change. Anything else is refused.
 
 ## What's proved
 

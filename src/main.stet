@@ -21,6 +21,7 @@ data Options {
   ticks: Limit?,     // the time limit, 1 to 10,000. By default, at least 200 after the last event
   also: List<Text>,  // add a line to the script, such as "at 50 reboot all"
   watch: Scheme?,    // show every number that every router takes under this scheme
+  peek: Limit?,      // also show each scheme's verdict and waiting updates at the end of this tick
 }
 
 type NoExhibit { name: Text }
@@ -28,7 +29,10 @@ type NoExhibit { name: Text }
 Command is cli.Cli
 
 Options is cli.Cli {
-  ticks as "-t --ticks N", also as "-a --also LINE", watch as "-w --watch SCHEME"
+  ticks as "-t --ticks N",
+  also as "-a --also LINE",
+  watch as "-w --watch SCHEME",
+  peek as "--peek N"
 }
 
 fn answer(command: Command) -> Text {
@@ -56,8 +60,8 @@ fn read_script(file: cli.FileOrDash, options: Options) -> Script {
 }
 
 fn results(parsed: Script, options: Options) -> Text {
-  trials = trial.run_all(parsed, options.ticks else trial.default_limit(parsed))
-  comparison = report.compare(parsed, trials)
+  trials = trial.run_all(parsed, options.ticks else trial.default_limit(parsed), options.peek)
+  comparison = report.compare(parsed, trials) + report.peeks(trials)
   watched =
     trials.first_where(each => each.network.rules.scheme == options.watch) else return comparison
   "{timeline.draw(parsed.topology.names, watched.network)}\n{comparison}"

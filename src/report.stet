@@ -1,10 +1,10 @@
 // Words the results for a visitor.
 import unicode
 import ./network { Lock, Network, Sent }
-import ./numbering
+import ./numbering { Scheme }
 import ./script { Script }
 import ./storm { Storm }
-import ./trial { Trial }
+import ./trial { Peek, Trial, Verdict }
 
 const bar_cells = 14
 const part_cells: List<Text> = ["", "▏", "▎", "▍", "▌", "▋", "▊", "▉"]
@@ -24,6 +24,27 @@ pub fn compare(script: Script, trials: [Trial]) -> Text {
   heading = "All three schemes face one script: {events} on {routers} and {lines}, for {ticks}.\n"
   remedies = remedies_line(trials[0].network)
   ([heading + remedies, chart(trials)] + trials.map(each => outcome(script, each))).join("\n")
+}
+
+// What follows the comparison, which is nothing unless the runs were asked for a peek.
+pub fn peeks(trials: [Trial]) -> Text {
+  tick = trials[0].peek?.tick else return ""
+  lines = trials.map(
+    each => peek_line(each.network.rules.scheme, each.peek else panic("all three runs peek alike"))
+  )
+  "\nAt the end of tick {tick}:\n{lines.join("")}"
+}
+
+fn peek_line(scheme: Scheme, peek: Peek) -> Text {
+  waiting = peek.waiting.with_noun("update", "updates")
+  "  {scheme.name}: {word_for(peek.verdict)}, with {waiting} waiting.\n"
+}
+
+table word_for(verdict: Verdict) -> Str {
+  :drained(_)    => "drained"
+  :overloaded(_) => "overloaded"
+  :endless(_)    => "ENDLESS"
+  :out_of_time   => "undecided"
 }
 
 fn remedies_line(network: Network) -> Text {

@@ -209,3 +209,20 @@ fn lock_lines(line: Str, router: Int, run: Model) -> List<Text> {
     else => panic("not a lock")
   }
 }
+
+// The lines that `--peek` adds, given the model's runs up to that tick.
+pub fn expect_peek(lines: [Str], runs: [Model]) {
+  expect lines.size == 4 and lines[0] == "At the end of tick {runs[0].now}:"
+  for index, run in runs {
+    line = lines[1 + index]
+    word = match run.ending() {
+      :drained(_) => "drained"
+      :overloaded(_) => "overloaded"
+      :busy if line.contains("ENDLESS") and run.now >= run.case.last_fault() => "ENDLESS"
+      :busy => "undecided"
+    }
+
+    waiting = run.letters.size.with_noun("update", "updates")
+    expect line == "  {run.scheme}: {word}, with {waiting} waiting."
+  }
+}

@@ -35,6 +35,8 @@ expect_text out '*40 *8 *40 *44'
 expect_text out 'circle: drained.'
 "$PROGRAM" play the-patch > out
 expect_text out 'circle: drained.'
+"$PROGRAM" play the-patch --peek 89 > out
+expect_text out 'circle: undecided, with 75 updates waiting.'
 "$PROGRAM" show 1980 > mine.txt
 "$PROGRAM" run mine.txt > out
 expect_text out 'circle: ENDLESS'
