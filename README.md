@@ -143,6 +143,11 @@ These hold for every script once it has been read, and every run that finishes.
 - **The queue sizes are the run's own.** The peaks that are worked out for the chart cover every tick
   once, and each is the most updates that were waiting after one of its ticks. A drained run's tick
   is the first with empty queues from the last event on, and an overloaded run's is the last.
+- **A peek is the run's own.** Its count is how many updates were waiting at the end of that tick, in
+  the run that's reported, and all of the above holds with or without it. It says ENDLESS only if a
+  loop was locked then, and no event was still to come. It's drained or overloaded just if the queues
+  had been empty since the latest event up to then, and at the last tick it has the run's verdict.
+  A peek past the last tick is refused. Putting its lines under the report is only tested.
 - **No run goes beyond the limits** on routers, lines, events and ticks. The time limit that the
   program chooses is within them too, and still leaves 200 ticks after the last event.
 - **No event is dropped to fit.** A script that's accepted has as many events as `at` lines.
@@ -170,6 +175,8 @@ That covers:
   laps has fixed examples.
 - That storms are found: given time, generated runs on a circle all drain or are proven endless.
   Some of those storms outlive a cut or a patch, on one line or round a ring.
+- That `--peek` leaves the rest of the output as it was, and that it finds a storm whenever a run
+  that stopped at that tick would.
 - That following an undecided verdict's advice leads to a verdict.
 
 Line endings have generated scripts of their own. Fixed examples on both sides of each limit check

@@ -49,21 +49,36 @@ spec fn is_busy(script: Script, scheme: Scheme, first: Int, last: Int) -> Bool {
   every tick in first..=last { waiting_after(script, scheme, tick) > 0 }
 }
 
-// The first tick that can count as drained.
-spec fn settled(script: Script) -> Int { script.events.last()?.tick else 1 }
+// The first tick that can count as drained, given the events up to now.
+spec fn settled(script: Script, now: Int) -> Int {
+  script.events.filter(event => event.tick <= now).last()?.tick else 1
+}
 
-spec fn is_first_lull(script: Script, scheme: Scheme, tick: Int) -> Bool {
-  tick >= settled(script)
-    and is_busy(script, scheme, settled(script), tick - 1)
+spec fn is_first_lull(script: Script, scheme: Scheme, tick: Int, now: Int) -> Bool {
+  settled(script, now) <= tick <= now
+    and is_busy(script, scheme, settled(script, now), tick - 1)
     and waiting_after(script, scheme, tick) == 0
 }
 
 pub spec fn Verdict.fits_queues(self, script: Script, scheme: Scheme, limit: Tick) -> Bool {
   match self {
-    :drained(tick) => tick <= limit and is_first_lull(script, scheme, tick)
+    :drained(tick) => is_first_lull(script, scheme, tick, limit)
     :overloaded(tick) => tick < limit
       and waiting_after(script, scheme, tick) == 0
       and is_busy(script, scheme, tick + 1, limit)
-    :endless(_) | :out_of_time => is_busy(script, scheme, settled(script), limit)
+    :endless(_) | :out_of_time => is_busy(script, scheme, settled(script, limit), limit)
   }
+}
+
+// The count and the verdict are those of the script's own network at that tick. It's only called
+// endless if it has a locked loop, and no event is still to come.
+pub spec fn Peek.is_true_of(self, script: Script, scheme: Scheme) -> Bool {
+  network = replay(script, scheme, @tick) else return false
+  @waiting == network.unread()
+    and @verdict.fits_queues(script, scheme, @tick)
+    and if @verdict is :endless(found) {
+      found.is_true_of(network) and every event in script.events { event.tick <= @tick }
+    } else {
+      true
+    }
 }

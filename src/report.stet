@@ -36,6 +36,9 @@ pub fn peeks(trials: [Trial]) -> Text {
 }
 
 fn peek_line(scheme: Scheme, peek: Peek) -> Text {
+  claim result.starts_with("  {scheme.name}: ENDLESS") == (peek.verdict is :endless(_))
+  claim result.ends_with(", with {peek.waiting.with_noun("update", "updates")} waiting.\n")
+
   waiting = peek.waiting.with_noun("update", "updates")
   "  {scheme.name}: {word_for(peek.verdict)}, with {waiting} waiting.\n"
 }

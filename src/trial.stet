@@ -48,11 +48,18 @@ pub spec fn Trial.is_accurate(self, script: Script) -> Bool {
     and identical(replayed, @network)
     and is_chart_of(@spans, script, scheme, limit)
     and @verdict.fits_queues(script, scheme, limit)
+    and if @peek is some(peek) { peek.is_true_of(script, scheme) } else { true }
 }
 
 // A run is called endless only if it ended with a locked loop, and the circle shown is a real one.
 pub spec fn Trial.is_honest(self) -> Bool {
   if @verdict is :endless(found) { found.is_true_of(@network) } else { true }
+}
+
+// The run has a peek just if one was asked for, and one at its last tick agrees with its verdict.
+pub spec fn Trial.peeks_at(self, wanted: Limit?) -> Bool {
+  peek = @peek else return wanted is none
+  wanted is some(tick) and peek.tick == tick and (tick < @network.now or peek.verdict == @verdict)
 }
 
 pub spec fn is_fair_comparison(trials: [Trial], script: Script, limit: Tick) -> Bool {
@@ -83,6 +90,10 @@ pub fn run_all(script: Script, limit: Limit, peek_at: Limit? = none) -> List<Tri
     every trial in result { trial.network.now <= 10_000 }
   }
 
+  claim if succeeds {
+    every trial in result { trial.peeks_at(peek_at) }
+  }
+
   // An event that was cut off might have changed any verdict.
   if script.last_tick() > limit { fail LimitTooEarly { last_event: script.last_tick() } }
   if peek_at is some(tick) and tick > limit { fail PeekTooLate { last_tick: limit } }
@@ -91,8 +102,9 @@ pub fn run_all(script: Script, limit: Limit, peek_at: Limit? = none) -> List<Tri
 
 fn run(script: Script, scheme: Scheme, limit: Limit, peek_at: Limit?) -> Trial {
   proved require every event in script.events { event.tick <= limit }
+  proved require if peek_at is some(tick) { tick <= limit }
   claim result.is_run_of(script, scheme, limit) and result.is_honest()
-  claim result.is_accurate(script)
+  claim result.is_accurate(script) and result.peeks_at(peek_at)
 
   rules = Rules { scheme, lifetime: script.lifetime }
   var network = Network(rules, script.topology, script.source, script.number)
@@ -109,11 +121,20 @@ fn run(script: Script, scheme: Scheme, limit: Limit, peek_at: Limit?) -> Trial {
     invariant is_chart_of(spans, script, scheme, tick - 1)
     invariant last_empty < tick and is_busy(script, scheme, last_empty + 1, tick - 1)
     invariant if drained_at is some(lull) {
-      lull < tick
-        and is_first_lull(script, scheme, lull)
+      is_first_lull(script, scheme, lull, tick - 1)
         and waiting_after(script, scheme, last_empty) == 0
     } else {
-      is_busy(script, scheme, settled(script), tick - 1)
+      is_busy(script, scheme, settled(script, tick - 1), tick - 1)
+    }
+
+    invariant if peek is some(taken) {
+      peek_at is some(wanted) and taken.tick == wanted < tick and taken.is_true_of(script, scheme)
+    } else {
+      peek_at is not some(wanted) or wanted >= tick
+    }
+
+    invariant if peek is some(taken) and taken.tick == tick - 1 {
+      taken.verdict == judge(script, network, drained_at, last_empty)
     }
 
     actions = take_actions(script, edit next_event, tick)
