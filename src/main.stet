@@ -21,7 +21,7 @@ data Options {
   ticks: Limit?,     // the time limit, 1 to 10,000. By default, at least 200 after the last event
   also: List<Text>,  // add a line to the script, such as "at 50 reboot all"
   watch: Scheme?,    // show every number that every router takes under this scheme
-  peek: Limit?,      // also show each scheme's verdict and waiting updates at the end of this tick
+  peek: Limit?,      // also show each verdict and what's waiting at tick N, 1 to the time limit
 }
 
 type NoExhibit { name: Text }
