@@ -98,6 +98,12 @@ expect_text out 'It ends with 498 lines cut and 498 routers patched.'
 expect_text out 'circle: ENDLESS'
 expect_text out 'between 499 and 500'
 
+# A late peek at that storm adds five lines, and changes none.
+"$PROGRAM" run treated --ticks 10000 --peek 9999 > peeked
+head -n "$(($(wc -l < peeked) - 5))" peeked | diff out -
+expect_text peeked 'At the end of tick 9999:'
+expect_text peeked '  circle: ENDLESS, with'
+
 # A huge script is refused at its first line too many, and its writer never gets to finish.
 for ending in '\n' '\r'; do
   code=0
