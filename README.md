@@ -146,8 +146,9 @@ These hold for every script once it has been read, and every run that finishes.
 - **A peek is the run's own.** Its count is how many updates were waiting at the end of that tick, in
   the run that's reported, and all of the above holds with or without it. It says ENDLESS only if a
   loop was locked then, and no event was still to come. It's drained or overloaded just if the queues
-  had been empty since the latest event up to then, and at the last tick it has the run's verdict.
-  A peek past the last tick is refused. Putting its lines under the report is only tested.
+  were empty at some tick from the latest event up to then, and at the last tick it has the run's
+  verdict. A peek past the last tick is refused. The words for its other three verdicts, and putting
+  its lines under the report, are only tested.
 - **No run goes beyond the limits** on routers, lines, events and ticks. The time limit that the
   program chooses is within them too, and still leaves 200 ticks after the last event.
 - **No event is dropped to fit.** A script that's accepted has as many events as `at` lines.
