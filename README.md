@@ -118,41 +118,41 @@ N is from 1 to the run's time limit, which a peek doesn't change. Anything else 
 
 ## What's proved
 
-These hold for every script once it has been read, and every run that finishes.
+These hold for every script once it has been read, and every run that finishes. Reading the command
+and the script, and joining the routers up as it says, are only tested. So is the printing, except
+where a rule below says what's printed.
 
-- **The same faults.** The report is made from one run for each scheme. Each starts from the script's
-  network, and meets every event once, at its tick and in order, and no others. A flip changes just
-  those bits of that router's copy, or is noted as missed. A reboot wipes that router's copy, and
-  `reboot all` wipes every one. A limit is refused exactly when it would cut off an event.
+- **The same faults.** The report is made from one run for each scheme. Each starts with the script's
+  routers, source and number, and meets every event once, at its tick and in order, and no others. A
+  flip changes just those bits of that router's copy, or is noted as missed. A reboot wipes that
+  router's copy, and `reboot all` wipes every one. A `--ticks` that would cut off an event is refused.
 - **The same remedies.** Those events include the remedies. Under each scheme, a line is cut, or a
   router patched, exactly when the latest remedy for it says so. A cut or a restore changes no
   router and no other line. A restored line starts with one update waiting from each end that holds
   a copy, and restoring a working one changes nothing. A patch changes no copy and no queue.
 - **Remedies hold.** Nothing waits on a cut line, and nothing is read from one. A patched router
   takes nothing from what it reads, and doesn't answer it.
-- **ENDLESS means endless.** A scheme's verdict begins with that word only if its script is over and
-  it ended with a locked loop. A network with a locked loop still has an update waiting after any
+- **ENDLESS means endless.** The report prints that verdict only if the script is over and the run
+  ended with a locked loop. A network with a locked loop still has an update waiting after any
   number of further ticks, whatever is cut or patched elsewhere, unless a new event intervenes.
 - **The circle is real.** Each of its updates beats the one before it, and the first beats the last.
-  They are consecutive entries in the record of a router on the locked loop, and each is still waiting
-  on that loop when the run ends. Each gets a row with its tick, its number and the number that it
-  beats. Putting those rows in the report, as a table, is only tested.
-- **A copy gives way only to one that beats it,** all through every router's record. The exceptions
-  are a flip at that router in that tick, a reboot of it in or after the tick when it took the copy,
-  and a plain number's age. A router is only left with no copy by a reboot or by age.
+  A router on the locked loop took them one after another, and each is still waiting on that loop
+  when the run ends.
+- **A copy gives way only to one that beats it,** unless the script flips it or reboots its router,
+  or it has a plain number and dies of age. A router is only left with no copy by a reboot or by age.
 - **The queue sizes are the run's own.** The peaks that are worked out for the chart cover every tick
-  once, and each is the most updates that were waiting after one of its ticks. A drained run's tick
-  is the first with empty queues from the last event on, and an overloaded run's is the last.
-- **A peek is the run's own.** Its count is how many updates were waiting at the end of that tick, in
-  the run that's reported, and all of the above holds with or without it. It says ENDLESS only if a
-  loop was locked then, and no event was still to come. It's drained or overloaded just if the queues
-  were empty at some tick from the latest event up to then, and at the last tick it has the run's
-  verdict. A peek past the last tick is refused. The words for its other three verdicts, and putting
-  its lines under the report, are only tested.
+  once, and each is the most updates that were waiting after one of its ticks.
+- **Drained means that the queues emptied.** The tick that's given is the first with empty queues,
+  from the last event on. An undecided run had no such tick. An overloaded run's tick is the last
+  with empty queues. That it's no earlier than the last event is only tested.
+- **A peek is the run's own.** The count that it prints is how many updates were waiting at the end
+  of that tick, in the run that's reported. It prints ENDLESS only if a loop was locked then, and no
+  event was still to come. Its other verdicts follow the rule above, for the ticks and events up to
+  then, and at the last tick it has the run's verdict. A peek past the last tick is refused. All the
+  other rules here hold with or without a peek.
 - **No run goes beyond the limits** on routers, lines, events and ticks. The time limit that the
   program chooses is within them too, and still leaves 200 ticks after the last event.
 - **No event is dropped to fit.** A script that's accepted has as many events as `at` lines.
-  Reading its text, and splitting that into lines and words, is only tested.
 - On the circle, the comparison is the ARPANET's. Of two different numbers, exactly one wins.
 - Plain numbers can't form a circle, even with flushes, and no circle includes a number from the
   lollipop's straight run.
@@ -166,8 +166,9 @@ That covers:
 
 - Reading a script, wiring its lines into queues, and finding the line that a `cut` or a `restore`
   names. Mistakes, and shapes other than lines and rings, have fixed examples.
-- Which update a router reads next, what a reboot does to the queues, and the source's timers.
-- Where drained ends and overloaded begins.
+- Which update a router reads next, what a reboot does to the queues, the source's timers, and how
+  long a flush lasts.
+- Which runs are called overloaded, and that a storm on a circle never is.
 - Who has the latest news, and since when.
 - The counts of cut lines, of patched routers and of routers with updates waiting.
 - Where a circle's updates began. That the router named came by such an update without reading it
