@@ -30,3 +30,42 @@ All of this was tried on the built program.
    1 GB took 1.9 GB of memory, and a bad line of 50 MB is printed back whole. A storm between two
    routers, one with a name of 50,000 letters, prints 500 MB with `--watch circle --ticks 10000`. This
    matters only if visitors to the public terminal can name files or paste that much.
+
+## 2027-01-08, at 2c85c68: no bug found
+
+This looked where the review above didn't, again on the built program.
+
+- Large, long runs against a new model that keeps real queues: 600 scripts with up to 1,000 routers
+  and 1,000 events, for 10,000 ticks, and 4,000 with up to 62 routers, for 3,000 ticks. Lifetimes
+  ran from 4 to 4,294,967,296. The charts, verdicts, news, missed flips and peeks matched.
+- The evidence printed for their 4,554 ENDLESS verdicts, with circles of up to 22 updates: each row's
+  tick, numbers, bits and origin, and that its update was still waiting. The laps were checked for
+  loops of two routers, but not for the 369 longer ones.
+- Over 500 scripts meant to hide a storm behind a hub with up to 999 neighbors, each at several time
+  limits. All were decided at 10,000 ticks. Two went from ENDLESS to undecided and back, as NOTES.md
+  allows, one of them for about 300 ticks.
+- Scripts that came a byte at a time, from a terminal, a FIFO or a non-blocking pipe, or with a CRLF
+  across the edge of a read. A folder, closed streams, a slow reader, and bytes that aren't UTF-8.
+- Odd digits, spaces and control characters, 50,000 uses of `--also`, and 1,000 flips in one tick
+  with `--watch`.
+
+### For the owner to decide
+
+Points 1 to 3 above are still open. None of these breaks a written rule.
+
+4. **"overloaded" can describe a network with almost nothing waiting.** The script `network line 100`
+   is "overloaded" under plain numbers, yet never has more than 4 updates waiting in 10,000 ticks.
+   Each refresh just sets out before the last has reached the far end. It gets the same word and
+   advice as the growing queues of point 2, so only the numbers tell a visitor which is which.
+5. **A visitor who can type commands can see a line of any file that the program can read.**
+   `run FILE` prints back the first line that it refuses, so a file that begins `password=hunter2`
+   gives that away. Also, `play` prints an `--also` comment with its control characters intact, so
+   `--also $'# \e[8m'` sends the code that hides text to the terminal. Error messages escape them.
+   Both matter only on the public terminal, and only if visitors have no shell there anyway.
+6. **A Unicode line separator doesn't end a comment.** `network ring 4 # a ring`, U+2028, `at 5 send`
+   runs with "0 events" and no warning, as it once did with a lone CR. The same goes for U+2029,
+   U+0085, a vertical tab and a form feed. README.md names only LF, CRLF and CR as endings, but
+   text pasted from a word processor can have the others, and look like two lines.
+7. **The numbers in the messages can't be typed as they're written.** `--also 'at 9,800 send'` is
+   refused with "a tick is a number from 1 to 9,800", and `network ring 1,000` with "a size is a
+   number from 1 to 1,000". `--ticks 10,000` is refused too. Nothing says that the comma is at fault.
