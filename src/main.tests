@@ -1,5 +1,5 @@
 // These tests run the real main on a simulated machine.
-import server/scenarios { CommandResult, run_command }
+import server/scenarios { CommandResult, run_command, write_file }
 import ./cases { Case, Pick, When }
 import ./model
 import ./screen
@@ -909,6 +909,20 @@ test "a comment ends at a lone carriage return" with scenarios {
   with_tool(() => {
     expect run_command("run -", input: "network ring 4 # a ring\rat 5 send\r").stdout
       .starts_with("All three schemes face one script: 1 event on 4 routers and 4 lines, for 300 ")
+  })
+}
+
+test "a comment ends at each line ending that pasted text can have" with scenarios {
+  pasted = "network ring 4 # a ring\u{2028}at 5 send # one\u{2029}at 25 send # two\u{85}"
+    + "at 45 send # three\u{b}at 65 send # four\u{c}at 85 send\n"
+  typed = "network ring 4\nat 5 send\nat 25 send\nat 45 send\nat 65 send\nat 85 send\n"
+  with_tool(() => {
+    expected = run_command("run -", input: typed)
+    expect expected.stdout.starts_with("All three schemes face one script: 5 events on 4 routers")
+    write_file("pasted.txt", pasted)
+    expect run_command("run pasted.txt") == expected
+    expect run_command("run -", input: pasted) == expected
+    expect run_command("run - --also '{pasted}'") == expected
   })
 }
 
