@@ -926,10 +926,15 @@ test "a comment ends at each line ending that pasted text can have" with scenari
   })
 }
 
-table Ending | characters: Str {
-  lf         | "\n"
-  crlf       | "\r\n"
-  cr         | "\r"
+table Ending          | characters: Str {
+  lf                  | "\n"
+  crlf                | "\r\n"
+  cr                  | "\r"
+  vertical_tab        | "\u{b}"
+  form_feed           | "\u{c}"
+  next_line           | "\u{85}"
+  line_separator      | "\u{2028}"
+  paragraph_separator | "\u{2029}"
 }
 
 table Line        | words: Str         | events: Int {
