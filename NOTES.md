@@ -17,7 +17,8 @@
 4. Unless it's damaged, rebooted or aged out, a router's copy gives way only to one that beats it.
 5. Plain numbers never go round in a circle, and nor does the straight starting run.
 6. The queue sizes that I'm shown are the ones that the routers had.
-7. A script is run whole or refused, and is never trimmed to fit a limit.
+7. A script is run whole or refused, whichever line endings it has and however it arrives, and is
+   never trimmed to fit a limit.
 8. No run goes beyond the limits, and that includes the time limit that the program chooses for me.
    They are 1,000 routers, 5,000 lines, 1,000 events, none later than tick 9,800, and 10,000 ticks.
 9. Nothing waits on or crosses a line while it's cut, and a router takes nothing from what it reads

@@ -51,7 +51,8 @@ No reboot undoes a cut or a patch. Cutting a cut line, restoring a working one, 
 router and unpatching an unpatched one do nothing, but still count as events.
 
 `#` begins a comment. Name a router or a line in a `network` or `link` line before you use it. LF,
-CRLF and a lone CR each end one line, also where lines are counted for a mistake.
+CRLF, a lone CR, a vertical tab, a form feed, U+0085, U+2028 and U+2029 each end one line, in
+`--also` too, and where lines are counted for a mistake. Bytes that aren't UTF-8 end no line.
 
 ## Limits
 

@@ -1,4 +1,5 @@
-// Splits text into lines as it arrives. LF, CRLF and a lone CR each end one line.
+// Splits text into lines as it arrives. LF, CRLF, a lone CR, a vertical tab, a form feed, U+0085,
+// U+2028 and U+2029 each end one line.
 
 const byte_order_mark = "\u{feff}"
 
@@ -16,11 +17,9 @@ pub fn Splitter.add(edit self, piece: [u8]) -> List<Text> {
   for byte in piece {
     match byte {
       '\n' if @is_after_cr => {}
-      '\n' | '\r' => {
-        ended.push(@line())
-        @unfinished.clear()
-        @is_first_line = false
-      }
+      '\n' | '\r' | '\u{b}' | '\u{c}' => ended.push(@end_line())
+      0x85 if @unfinished.ends_with([0xc2]) => ended.push(@end_line(1))               // U+0085
+      0xa8 | 0xa9 if @unfinished.ends_with([0xe2, 0x80]) => ended.push(@end_line(2))  // U+2028/9
       else => @unfinished.push(byte)
     }
 
@@ -34,6 +33,15 @@ pub fn Splitter.add(edit self, piece: [u8]) -> List<Text> {
 pub fn Splitter.finish(take self) -> List<Text> {
   last = @line()
   if last.is_empty() { [] } else { [last] }
+}
+
+// An ending is only known by its last byte, so its earlier ones have to come off the line.
+fn Splitter.end_line(edit self, earlier_bytes: Size = 0) -> Text {
+  @unfinished.truncate(@unfinished.size - earlier_bytes)
+  line = @line()
+  @unfinished.clear()
+  @is_first_line = false
+  line
 }
 
 fn Splitter.line(self) -> Text {
