@@ -969,6 +969,16 @@ test "every line is run and counted once, however it ends" (
   })
 }
 
+test "play escapes a comment's control codes, and prints each line ending as LF" with scenarios {
+  also = "--also 'at 80 reboot all\r# \u{1b}[8m\tcafé \\ \u{8}\u{2028}at 90 send'"
+  shown = "at 80 reboot all\n# \\x1b[8m\tcafé \\ \\x08\nat 90 send\n"
+  with_tool(() => {
+    story = run_command("show 1980").stdout
+    reported = run_command("run - -a 'at 80 reboot all' -a 'at 90 send'", input: story).stdout
+    expect run_command("play 1980 {also}") == CommandResult { stdout: "{story}{shown}\n{reported}" }
+  })
+}
+
 test "a network beyond the limits is refused" with scenarios {
   with_tool(() => {
     expect run_command("run -", input: "network mesh 100000\n")
