@@ -25,6 +25,7 @@
    while it's patched.
 10. The count in a peek is what was really waiting at that tick, in the run that's reported above it.
 11. Peeking changes nothing in the rest of the output.
+12. Nothing that I type reaches the screen as a control code, except a tab or LF.
 
 ## Other rules that a user would notice
 - Only one router's updates are simulated: the source's.

@@ -54,6 +54,10 @@ router and unpatching an unpatched one do nothing, but still count as events.
 CRLF, a lone CR, a vertical tab, a form feed, U+0085, U+2028 and U+2029 each end one line, in
 `--also` too, and where lines are counted for a mistake. Bytes that aren't UTF-8 end no line.
 
+`play` prints the script with an LF after each line. Like an error message, it escapes control codes,
+marks that change the direction of text, and bytes that aren't UTF-8, as in `# \x1b[8m`. Tabs,
+backslashes and letters such as é stay as typed.
+
 ## Limits
 
 - A network has at most 1,000 routers and 5,000 lines, counting its `network` and `link` lines

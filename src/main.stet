@@ -40,7 +40,7 @@ fn answer(command: Command) -> Text {
     :list => exhibits.list()
     :play(name, options) => {
       text = exhibit(name) + additions(options)
-      "{text}\n{results(script.parse(text), options)}"
+      "{listing(text)}\n{results(script.parse(text), options)}"
     }
     :show(name) => exhibit(name)
     :run(file, options) => results(read_script(file, options), options)
@@ -50,6 +50,11 @@ fn answer(command: Command) -> Text {
 fn exhibit(name: Str) -> Text { exhibits.find(name) else fail NoExhibit { name } }
 
 fn additions(options: Options) -> Text { options.also.map(line => "{line}\n").join("") }
+
+// Escapes each line as an error message would, so that a comment can't control the terminal.
+fn listing(text: Str) -> Text {
+  lines.of(text).map(line => "{system.unquoted_line(line)}\n").join("")
+}
 
 // Reads a piece at a time, so that a script that's too long is refused without holding all of it.
 fn read_script(file: cli.FileOrDash, options: Options) -> Script {
