@@ -1042,6 +1042,19 @@ test "nothing that's typed anywhere is printed as a control code" (
   })
 }
 
+test "numbers can be typed as the program writes them" with scenarios {
+  input = "network line 3\nlifetime 1,000\nat 1,200 send\n"
+  with_tool(() => {
+    expected = run_command("run - --ticks 10000 --peek 1200", input: input.replace(",", ""))
+    expect expected.stdout.contains("for 10,000 ticks.") and expected.stdout.contains("tick 1200:")
+    expect run_command("run - --ticks 10,000 --peek 1,200", input: input) == expected
+    expect run_command(
+      "run -",
+      input: "network ring 1,000 # big\u{2029}at 9,800 send\u{c}at 98,00 send\n",
+    ) == refusal("line 3 (at 98,00 send): a tick is a number from 1 to 9,800")
+  })
+}
+
 test "a network beyond the limits is refused" with scenarios {
   with_tool(() => {
     expect run_command("run -", input: "network mesh 100000\n")
