@@ -848,15 +848,10 @@ test "a peek outside the run is refused" with scenarios {
       == refusal("--peek is past the run's last tick, 1000")
     expect run_command("play the-patch -t 89 --peek 90")
       == refusal("--ticks would cut off the script's event at tick 280")
-    for tick in [0, -1, 10_001] {
+    for tick in ["0", "-1", "10001", "soon", "99999999999999999999"] {
       expect run_command("play 1980 --peek {tick}")
         == refusal("--peek: must be 1 to 10,000 (see --help)")
     }
-
-    expect run_command("play 1980 --peek soon")
-      == refusal("--peek has to be an integer (see --help)")
-    expect run_command("play 1980 --peek 99999999999999999999")
-      == refusal("--peek is out of range (see --help)")
   })
 }
 
@@ -1055,6 +1050,29 @@ test "numbers can be typed as the program writes them" with scenarios {
   })
 }
 
+test "--ticks and --peek mean the same with their commas" (ticks: Limit, peek: Limit)
+    with scenarios {
+  with_tool(() => {
+    expect run_command("run reboot.txt -t {ticks.with_commas()} --peek {peek.with_commas()}")
+      == run_command("run reboot.txt -t {ticks} --peek {peek}")
+  })
+}
+
+test "with or without commas, any other --ticks or --peek is told the limits" with scenarios {
+  option = each("--ticks", "--peek")
+  huge = "9".repeat(40)
+  numbers: List<Text> = ["0", "10,001", "-1,000", huge, huge.with_commas(), "-{huge}"]
+  others: List<Text> = [
+    "", "98,00", "0,005", "1,,000", "1,000,", ",100", "+1,000", "5.0", " 5", "-x",
+  ]
+  with_tool(
+    () => for word in numbers + others {
+      expect run_command("play 1980 '{option}={word}'")
+        == refusal("{option}: must be 1 to 10,000 (see --help)")
+    }
+  )
+}
+
 test "a network beyond the limits is refused" with scenarios {
   with_tool(() => {
     expect run_command("run -", input: "network mesh 100000\n")
@@ -1086,7 +1104,7 @@ test "more than 10,000 ticks are refused" with scenarios {
     }
 
     expect run_command("play 1980 -t 99999999999999999999")
-      == refusal("--ticks is out of range (see --help)")
+      == refusal("--ticks: must be 1 to 10,000 (see --help)")
   })
 }
 

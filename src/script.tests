@@ -87,6 +87,66 @@ test "a shape has too many routers, however large its size" {
   expect mistake_in("network {shape} {size}") == :too_many_routers
 }
 
+// Each place where a script has a number, which N stands for.
+table Place | line: Str                 | mistake: Mistake {
+  line_size | "network line N"          | :bad_size
+  ring_size | "network ring N"          | :bad_size
+  star_size | "network star N"          | :bad_size
+  mesh_size | "network mesh N"          | :bad_size
+  width     | "network grid N 1"        | :bad_size
+  height    | "network grid 1 N"        | :bad_size
+  start     | "link a b\nsource a N"    | :bad_source
+  lifetime  | "link a b\nlifetime N"    | :bad_lifetime
+  tick      | "link a b\nat N send"     | :bad_tick
+  bit       | "link a b\nat 1 flip a N" | :bad_bit
+}
+
+fn expect_same_with_commas(digits: Str) {
+  for place in Place.all {
+    (bare, grouped) =
+      (place.line.replace("N", digits), place.line.replace("N", digits.with_commas()))
+    expect mistake_in(grouped) == mistake_in(bare)
+    if mistake_in(bare) is none { expect parse(grouped) == parse(bare) }
+  }
+}
+
+test "a number means the same with its commas, wherever it is" (small: u16, large: u64) {
+  expect_same_with_commas("{small}")
+  expect_same_with_commas("{large}")
+}
+
+test "commas change nothing at a limit, or far beyond one" {
+  for limit in [1000, 9800, 1 << 32] {
+    for number in limit - 1..=limit + 1 { expect_same_with_commas("{number}") }
+  }
+
+  expect_same_with_commas("9".repeat(40))
+}
+
+test "commas anywhere else are refused" {
+  digits = each("5", "25", "005", "0005", "0100", "1000", "9800", "01000", "1000000", "+1000")
+
+  // Each bit puts a comma before one character, or at the end.
+  for commas in 1..2 << digits.size {
+    var word = ""
+    for at in 0..=digits.size {
+      if ((commas >> at) & 1) == 1 { word.add(",") }
+      if at < digits.size { word.push(digits[at]) }
+    }
+
+    if digits[0] is '1'..='9' and word == digits.with_commas() { continue }
+    for place in Place.all {
+      expect mistake_in(place.line.replace("N", word)) == place.mistake
+    }
+  }
+}
+
+test "a router's name isn't a number, so it has no commas" {
+  line = each("source 1,000 5", "at 1 reboot 1,000", "at 1 flip 1,000 0", "at 1 cut 1 1,000")
+  expect mistake_in("network ring 1000\n{line}") == :unknown_router
+  expect mistake_in("network ring 1000\nlink 5 1,000") == :bad_name
+}
+
 fn expect_whole_or_refused(text: Str, routers: Int, links: Int) {
   if routers > 1000 {
     expect mistake_in(text) == :too_many_routers
