@@ -26,6 +26,7 @@
 10. The count in a peek is what was really waiting at that tick, in the run that's reported above it.
 11. Peeking changes nothing in the rest of the output.
 12. Nothing that I type reaches the screen as a control code, except a tab or LF.
+13. A number means the same with its commas as without them.
 
 ## Other rules that a user would notice
 - Only one router's updates are simulated: the source's.
@@ -68,6 +69,10 @@
 - `--also` adds its lines at the script's end, and a later `source` or `lifetime` line wins. Each
   is followed by LF, which makes one CRLF with a CR at its end.
 - A router's name has only A to Z in either case, digits, `-` and `_`, and isn't `all`.
+- A number with no commas may begin with `+` or with zeros. One with commas begins with 1 to 9, so
+  `+1,000` and `01,000` are refused.
+- A `--ticks` or `--peek` that's followed by nothing, or by what looks like an option, is told that it
+  needs a value.
 - A network needn't be connected. Routers that are cut off just miss the news.
 - `--watch` leaves out ticks in which no router took a number, and doesn't show copies being lost.
 - A peek's `drained` and `overloaded` count from the latest event up to its tick, so a later event

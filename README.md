@@ -54,6 +54,10 @@ router and unpatching an unpatched one do nothing, but still count as events.
 CRLF, a lone CR, a vertical tab, a form feed, U+0085, U+2028 and U+2029 each end one line, in
 `--also` too, and where lines are counted for a mistake. Bytes that aren't UTF-8 end no line.
 
+A number may have commas between its thousands, as in `at 9,800 send` or `--ticks 10,000`. Any other
+comma, as in `98,00`, `0,005` or `flip A 2,5`, is refused. A router's name isn't a number, so the
+last router of `ring 1,000` is `1000`.
+
 `play` prints the script with an LF after each line. Like an error message, it escapes control codes,
 marks that change the direction of text, and bytes that aren't UTF-8, as in `# \x1b[8m`. Tabs,
 backslashes and letters such as é stay as typed.

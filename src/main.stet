@@ -2,6 +2,7 @@
 import cli
 import io
 import system
+import ./commas
 import ./exhibits
 import ./lines { Splitter }
 import ./numbering { Scheme }
@@ -18,11 +19,14 @@ type Command =
   | run(file: cli.FileOrDash, Options)  // run a script of your own, or standard input for -
 
 data Options {
-  ticks: Limit?,     // the time limit, 1 to 10,000. By default, at least 200 after the last event
+  ticks: Ticks?,     // the time limit, 1 to 10,000. By default, at least 200 after the last event
   also: List<Text>,  // add a line to the script, such as "at 50 reboot all"
   watch: Scheme?,    // show every number that every router takes under this scheme
-  peek: Limit?,      // also show each verdict and what's waiting at tick N, 1 to the time limit
+  peek: Ticks?,      // also show each verdict and what's waiting at tick N, 1 to the time limit
 }
+
+// The value of --ticks or --peek, which may have commas.
+type Ticks = Text where parse_ticks(it) is not none, "must be 1 to 10,000"
 
 type NoExhibit { name: Text }
 
@@ -34,6 +38,10 @@ Options is cli.Cli {
   watch as "-w --watch SCHEME",
   peek as "--peek N"
 }
+
+fn parse_ticks(text: Str) -> Limit? { Limit.of(try commas.strip(text).to_int()) }
+
+fn number_in(option: Ticks?) -> Limit? { parse_ticks(try option) }
 
 fn answer(command: Command) -> Text {
   match command {
@@ -65,7 +73,8 @@ fn read_script(file: cli.FileOrDash, options: Options) -> Script {
 }
 
 fn results(parsed: Script, options: Options) -> Text {
-  trials = trial.run_all(parsed, options.ticks else trial.default_limit(parsed), options.peek)
+  limit = number_in(options.ticks) else trial.default_limit(parsed)
+  trials = trial.run_all(parsed, limit, number_in(options.peek))
   comparison = report.compare(parsed, trials) + report.peeks(trials)
   watched =
     trials.first_where(each => each.network.rules.scheme == options.watch) else return comparison

@@ -1,4 +1,5 @@
 // Reads a visitor's script: the network, and what happens to it when.
+import ./commas
 import ./lines
 import ./network { Action, Event }
 import ./numbering { Bit, Number }
@@ -177,7 +178,7 @@ fn parse_shape(words: [Str]) -> Shape {
 }
 
 fn parse_size(word: Str) -> Count {
-  size = word.parse_int() catch e {
+  size = commas.strip(word).parse_int() catch e {
     if e is :too_large and not word.starts_with("-") { fail Mistake.too_many_routers }
     fail Mistake.bad_size
   }
@@ -189,7 +190,7 @@ fn parse_size(word: Str) -> Count {
 fn parse_bit(word: Str) -> Bit { parse_between(word, 0, 5) else fail Mistake.bad_bit }
 
 fn parse_between(word: Str, low: Int, high: Int) -> Int? {
-  number = try word.to_int()
+  number = try commas.strip(word).to_int()
   if low <= number <= high { number } else { none }
 }
 

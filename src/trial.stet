@@ -11,7 +11,7 @@ const max_spans = 10
 pub const max_ticks = 10_000
 
 // How many ticks a run lasts.
-pub type Limit = Int where 1 <= it <= max_ticks, "must be 1 to 10,000"
+pub type Limit = Int where 1 <= it <= max_ticks
 
 pub type Verdict =
   | drained(Tick)     // the first tick, from the latest event on, that left every queue empty
