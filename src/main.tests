@@ -1084,6 +1084,13 @@ test "a network beyond the limits is refused" with scenarios {
   })
 }
 
+test "a line of more than 4,000 bytes is refused, and isn't quoted" with scenarios {
+  input = "{"network ring 4 #".pad_end(4000, 'x')}\r\nx{"é".repeat(2000)}\n"
+  with_tool(() => {
+    expect run_command("run -", input: input) == refusal("line 2: a line has at most 4,000 bytes")
+  })
+}
+
 test "events from --also count toward the limits" with scenarios {
   input = "link a b\n" + "at 1 send\n".repeat(999)
   with_tool(() => {

@@ -114,3 +114,12 @@ for ending in '\n' '\r'; do
   [ ! -e finished ]
   expect_text err 'line 1002 (at 1 send): a script has at most 1,000 events'
 done
+
+# So is a line of 300 MB, which isn't printed back.
+code=0
+{ echo 'link a b'; head -c 300000000 /dev/zero | tr '\0' '#' && touch finished; } |
+  "$PROGRAM" run - > out 2> err || code=$?
+[ ! -e finished ] || { echo 'all of the line was read'; exit 1; }
+[ "$code" = 2 ]
+[ ! -s out ]
+[ "$(cat err)" = 'floods: line 2: a line has at most 4,000 bytes' ]
