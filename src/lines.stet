@@ -8,6 +8,8 @@ pub type Splitter {
   is_first_line: Bool = true,
   is_after_cr: Bool = false,
 }
+  // The most that's kept between pieces is a byte-order mark, a full line and part of a character.
+  claim @unfinished.size <= 3 + 4000 + 3
 
 pub fn Splitter.new() -> Splitter { Splitter {} }
 
