@@ -68,9 +68,14 @@ backslashes and letters such as é stay as typed.
   together. So `mesh 100` and `grid 40 25` run, and `mesh 101` doesn't.
 - A script has at most 1,000 events, counting those from `--also`, and none is later than tick 9,800.
 - `--ticks` is at most 10,000, and so is the time limit that the program chooses without it.
+- A line of a script or of `--also` has at most 4,000 bytes, counting its comment but not its ending.
 
 Anything beyond these is refused at once, with exit 2, and is never trimmed to fit. For a script,
 the message gives the first line that goes over, and the limit.
+
+A line that's too long isn't quoted, but a line with any other mistake is. So `run FILE` can show a
+line of any file that the program can read, and **a public terminal shouldn't let visitors name
+files.**
 
 ## The routers
 

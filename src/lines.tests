@@ -1,4 +1,10 @@
-test of {
+fn texts(lines: [Line]) -> List<Text> {
+  lines.map(line => if line is :whole(text) { text } else { panic("a short line was too long") })
+}
+
+fn texts_of(text: Str) -> List<Text> { texts(of(text)) }
+
+test texts_of {
   ""                     => []
   "a"                    => ["a"]
   "a\nb\r\nc\rd\r"       => ["a", "b", "c", "d"]
@@ -11,9 +17,7 @@ test of {
 
 test "a piece may end anywhere, even inside a CRLF or a character" {
   text = "\u{feff}# Zürich\r\n\r\r\na\n\rb"
-  var splitter = Splitter(), found = List<Text>()
-  for piece in text.bytes.chunks(each(1..=text.size)) { found += splitter.add(piece) }
-  expect found + splitter.finish() == ["# Zürich", "", "", "a", "", "b"]
+  expect split_in_pieces(text, each(1..=text.size)) == ["# Zürich", "", "", "a", "", "b"]
 }
 
 // The endings, characters that have bytes in common with them, and those bytes by themselves.
@@ -48,9 +52,9 @@ fn model_lines(bytes: [u8]) -> List<Text> {
 }
 
 fn split_in_pieces(bytes: [u8], piece_size: Int) -> List<Text> {
-  var splitter = Splitter(), found = List<Text>()
+  var splitter = Splitter(), found = List<Line>()
   for piece in bytes.chunks(piece_size) { found += splitter.add(piece) }
-  found + splitter.finish()
+  texts(found + splitter.finish())
 }
 
 test "any bytes are split just where a reader sees a line end, however they arrive" (

@@ -48,7 +48,8 @@ fn answer(command: Command) -> Text {
     :list => exhibits.list()
     :play(name, options) => {
       text = exhibit(name) + additions(options)
-      "{listing(text)}\n{results(script.parse(text), options)}"
+      parsed = script.parse(text)
+      "{listing(text)}\n{results(parsed, options)}"
     }
     :show(name) => exhibit(name)
     :run(file, options) => results(read_script(file, options), options)
@@ -61,7 +62,13 @@ fn additions(options: Options) -> Text { options.also.map(line => "{line}\n").jo
 
 // Escapes each line as an error message would, so that a comment can't control the terminal.
 fn listing(text: Str) -> Text {
-  lines.of(text).map(line => "{system.unquoted_line(line)}\n").join("")
+  var shown = ""
+  for line in lines.of(text) {
+    :whole(typed) = line else panic("a script is only listed once it's accepted")
+    shown.add("{system.unquoted_line(typed)}\n")
+  }
+
+  shown
 }
 
 // Reads a piece at a time, so that a script that's too long is refused without holding all of it.
@@ -92,6 +99,7 @@ fn main() -> u8 {
       ScriptError(:no_network) => "the script needs a network line or a link line"
       ScriptError(:bad_line(number, line, mistake)) =>
         "line {number} ({line.trim()}): {mistake.advice}"
+      ScriptError(:long_line(number)) => "line {number}: a line has at most 4,000 bytes"
       LimitTooEarly(early) => "--ticks would cut off the script's event at tick {early.last_event}"
       PeekTooLate(late) => "--peek is past the run's last tick, {late.last_tick}"
     })

@@ -1,6 +1,6 @@
 // Reads a visitor's script: the network, and what happens to it when.
 import ./commas
-import ./lines
+import ./lines { Line }
 import ./network { Action, Event }
 import ./numbering { Bit, Number }
 import ./router { Lifetime, Tick }
@@ -43,7 +43,10 @@ pub table Mistake  | advice: Str {
   unknown_line     | "no network or link line above this one joins those routers"
 }
 
-pub type ScriptError = bad_line(line_number: Int, line: Text, mistake: Mistake) | no_network
+pub type ScriptError =
+  | bad_line(line_number: Int, line: Text, mistake: Mistake)
+  | long_line(line_number: Int)
+  | no_network
 
 pub fn parse(text: Str) -> Script fails ScriptError {
   var draft = Draft()
@@ -58,16 +61,19 @@ pub type Draft { script: Script, written: List<Event> = [], line_count: Int = 0 
 
 pub fn Draft.new() -> Draft { Draft { script: Script { topology: Topology() } } }
 
-pub fn Draft.add_lines(edit self, added: [Text]) fails ScriptError {
-  // No event is dropped to make the script fit.
+pub fn Draft.add_lines(edit self, added: [Line]) fails ScriptError {
+  // No line or event is dropped to make the script fit.
+  claim if added.has(:too_long) { fails }
   claim if succeeds {
-    @written.size == old @written.size + added.count(line => is_event(words_of(line)))
+    @written.size
+      == old @written.size + added.count(line => line is :whole(text) and is_event(words_of(text)))
   }
 
   for line in added {
     @line_count += 1
-    @script.add_statement(words_of(line), edit @written) catch e {
-      fail ScriptError.bad_line(@line_count, line, match e {
+    :whole(text) = line else fail ScriptError.long_line(@line_count)
+    @script.add_statement(words_of(text), edit @written) catch e {
+      fail ScriptError.bad_line(@line_count, text, match e {
         Mistake(mistake) => mistake
         TooMany(:routers) => :too_many_routers
         TooMany(:links) => :too_many_links
