@@ -1161,6 +1161,15 @@ test "a long line doesn't hide a mistake in an earlier one" with scenarios {
   })
 }
 
+test "a name of more than 20 characters is refused" with scenarios {
+  input = "link MIT Lincoln-Laboratory-1\nlink MIT Lincoln-Laboratory-12\n"
+  with_tool(() => {
+    expect run_command("run -", input: input) == refusal(
+      "line 2 (link MIT Lincoln-Laboratory-12): a router's name has at most 20 characters"
+    )
+  })
+}
+
 test "events from --also count toward the limits" with scenarios {
   input = "link a b\n" + "at 1 send\n".repeat(999)
   with_tool(() => {
