@@ -147,6 +147,23 @@ test "a router's name isn't a number, so it has no commas" {
   expect mistake_in("network ring 1000\nlink 5 1,000") == :bad_name
 }
 
+type NameSize = Int where 1 <= it <= 40
+
+test "a link keeps names of up to 20 characters whole, and refuses longer ones" (
+  first: NameSize,
+  second: NameSize,
+) {
+  (a, b) = ("a".repeat(first), "7".repeat(second))
+  if max(first, second) <= 20 {
+    expect parse("link {a} {b}").topology.names == [a, b]
+  } else {
+    expect mistake_in("link {a} {b}")?.advice == "a router's name has at most 20 characters"
+  }
+
+  expect mistake_in("link {a}é {b}") == :bad_name and mistake_in("link {a} {b}!") == :bad_name
+  expect mistake_in("link x y\nat 1 reboot {a}") == :unknown_router
+}
+
 fn expect_whole_or_refused(text: Str, routers: Int, links: Int) {
   if routers > 1000 {
     expect mistake_in(text) == :too_many_routers

@@ -2,6 +2,10 @@
 
 pub const max_routers = 1000
 const max_links = 5000
+pub const max_name_size = 20
+
+// `--watch` pads every row to these, so a long one would multiply its output.
+pub type Name = Text where it.size <= max_name_size
 
 // A router's position in its topology's names.
 pub type RouterId = Size
@@ -12,7 +16,7 @@ pub type LineId = Size
 pub data Link { a: RouterId, b: RouterId }
 
 pub type Topology {
-  pub readonly names: List<Text> = [],
+  pub readonly names: List<Name> = [],
   pub readonly links: List<Link> = [],
   ids: Map<Text, RouterId> = Map(),
   lines: Map<(RouterId, RouterId), LineId> = Map(),  // with the lower id first
