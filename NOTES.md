@@ -20,7 +20,8 @@
 7. A script is run whole or refused, whichever line endings it has and however it arrives, and is
    never trimmed to fit a limit.
 8. No run goes beyond the limits, and that includes the time limit that the program chooses for me.
-   They are 1,000 routers, 5,000 lines, 1,000 events, none later than tick 9,800, and 10,000 ticks.
+   They are 1,000 routers, 5,000 lines, 1,000 events, none later than tick 9,800, and 10,000 ticks,
+   with 4,000 bytes in a script's line and 20 characters in a router's name.
 9. Nothing waits on or crosses a line while it's cut, and a router takes nothing from what it reads
    while it's patched.
 10. The count in a peek is what was really waiting at that tick, in the run that's reported above it.
@@ -70,7 +71,8 @@
   --ticks.", whether or not `--ticks` was given.
 - `--also` adds its lines at the script's end, and a later `source` or `lifetime` line wins. Each
   is followed by LF, which makes one CRLF with a CR at its end.
-- A router's name has only A to Z in either case, digits, `-` and `_`, and isn't `all`.
+- A router's name has only A to Z in either case, digits, `-` and `_`, and isn't `all`. If one of a
+  link's names breaks that rule, that's the mistake that's reported, however long either is.
 - A number with no commas may begin with `+` or with zeros. One with commas begins with 1 to 9, so
   `+1,000` and `01,000` are refused.
 - A `--ticks` or `--peek` that's followed by nothing, or by what looks like an option, is told that it

@@ -69,6 +69,7 @@ backslashes and letters such as é stay as typed.
 - A script has at most 1,000 events, counting those from `--also`, and none is later than tick 9,800.
 - `--ticks` is at most 10,000, and so is the time limit that the program chooses without it.
 - A line of a script or of `--also` has at most 4,000 bytes, counting its comment but not its ending.
+- A router's name in a `link` has at most 20 characters.
 
 Anything beyond these is refused at once, with exit 2, and is never trimmed to fit. For a script,
 the message gives the first line that goes over, and the limit.

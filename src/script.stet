@@ -32,6 +32,7 @@ pub table Mistake  | advice: Str {
   late_network     | "a script has one network line at most, before any link"
   bad_link         | "write link ROUTER ROUTER"
   bad_name         | "a router's name has only A to Z, digits, - and _, and isn't the word all"
+  long_name        | "a router's name has at most 20 characters"
   needless_link    | "a link joins two different routers that aren't linked yet"
   bad_source       | "write source ROUTER NUMBER, with a number from 0 to 63"
   bad_lifetime     | "a lifetime is a number of ticks from 4 to 4,294,967,296"
@@ -125,6 +126,7 @@ fn Script.add_statement(edit self, words: [Str], edit written: List<Event>) {
     }
     ["link", a, b] => {
       if not is_name(a) or not is_name(b) { fail Mistake.bad_name }
+      if max(a.size, b.size) > topology.max_name_size { fail Mistake.long_name }
       if not @topology.link(a, b) { fail Mistake.needless_link }
     }
     ["link", ..] => fail Mistake.bad_link

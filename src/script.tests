@@ -164,6 +164,11 @@ test "a link keeps names of up to 20 characters whole, and refuses longer ones" 
   expect mistake_in("link x y\nat 1 reboot {a}") == :unknown_router
 }
 
+test "a long name comes before a needless link, or too many routers" {
+  long = "a".repeat(21)
+  expect mistake_in("network ring 1000\nlink {each(long, "b")} {long}") == :long_name
+}
+
 fn expect_whole_or_refused(text: Str, routers: Int, links: Int) {
   if routers > 1000 {
     expect mistake_in(text) == :too_many_routers
