@@ -839,6 +839,28 @@ test "a peek's count has a comma, and its tick has none" with scenarios {
   })
 }
 
+test "a peek that says drained with updates waiting says when the queues were empty"
+    with scenarios {
+  with_tool(() => {
+    expect peeked("run -", 200, "network star 1000\nlifetime 300\n") == """
+      At the end of tick 200:
+        circle: drained, with 0 updates waiting.
+        lollipop: drained, with 0 updates waiting.
+        plain: drained, with 950 updates waiting.
+          The queues were empty at tick 1, and the source's timer has sent more since.
+
+      """
+    expect peeked("run -", 1090, "network line 3\nat 1010 send\nat 1150 send\n") == """
+      At the end of tick 1090:
+        circle: drained, with 0 updates waiting.
+        lollipop: drained, with 0 updates waiting.
+        plain: drained, with 1 update waiting.
+          The queues were empty at tick 1013, and the source's timer has sent more since.
+
+      """
+  })
+}
+
 test "a peek outside the run is refused" with scenarios {
   with_tool(() => {
     expect run_command("play --help").stdout.contains("--peek N")
