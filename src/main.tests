@@ -893,6 +893,26 @@ test "a peek is true of the model, and changes nothing else" (
   )
 }
 
+// Few drawn peeks fall between the start of a refresh and its end, so these aim for one.
+test "and so is a peek during a refresh" with scenarios {
+  with_tool(() => {
+    var explained = 0
+    for case in cases.with_remedies(cases.spread(60)) {
+      waiting = model.run_all(case)[Int(Scheme.plain)].waiting
+      scripted = case.events().map(((when, _)) => when.tick())
+      refreshes = List.filled_by<Int>(case.limit(), i => i + 1)
+        .filter(tick => waiting[tick - 1] == 0 and waiting[tick] > 0 and not scripted.has(tick))
+      for tick in refreshes.first_items(1) + refreshes.last_items(1) {
+        added = peeked("run - -t {case.limit()}", tick, case.text())
+        screen.expect_peek(added.lines(), model.run_until(case, tick))
+        explained += added.count("The queues were empty")
+      }
+    }
+
+    expect explained >= 50
+  })
+}
+
 // One paragraph for each scheme.
 fn verdicts(arguments: Str, input: Str) -> List<Text> {
   answered = run_command(arguments, input: input)

@@ -37,7 +37,15 @@ pub fn peeks(trials: [Trial]) -> Text {
 
 fn peek_line(scheme: Scheme, peek: Peek) -> Text {
   claim result.starts_with("  {scheme.name}: ENDLESS") == (peek.verdict is :endless(_))
-  claim result.ends_with(", with {peek.waiting.with_noun("update", "updates")} waiting.\n")
+
+  // The count comes last, unless it would seem to contradict the verdict.
+  claim result.ends_with(
+    if peek.verdict is :drained(lull) and peek.waiting > 0 {
+      ", with {peek.waiting.with_noun("update", "updates")} waiting.\n    The queues were empty at tick {lull}, and the source's timer has sent more since.\n"
+    } else {
+      ", with {peek.waiting.with_noun("update", "updates")} waiting.\n"
+    }
+  )
 
   waiting = peek.waiting.with_noun("update", "updates")
   "  {scheme.name}: {word_for(peek.verdict)}, with {waiting} waiting.\n"

@@ -212,9 +212,9 @@ fn lock_lines(line: Str, router: Int, run: Model) -> List<Text> {
 
 // The lines that `--peek` adds, given the model's runs up to that tick.
 pub fn expect_peek(lines: [Str], runs: [Model]) {
-  expect lines.size == 4 and lines[0] == "At the end of tick {runs[0].now}:"
-  for index, run in runs {
-    line = lines[1 + index]
+  var expected: List<Text> = ["At the end of tick {runs[0].now}:"]
+  for run in runs {
+    line = lines[expected.size]
     word = match run.ending() {
       :drained(_) => "drained"
       :overloaded(_) => "overloaded"
@@ -223,6 +223,17 @@ pub fn expect_peek(lines: [Str], runs: [Model]) {
     }
 
     waiting = run.letters.size.with_noun("update", "updates")
-    expect line == "  {run.scheme}: {word}, with {waiting} waiting."
+    expected.push("  {run.scheme}: {word}, with {waiting} waiting.")
+    if run.ending() is :drained(lull) and not run.letters.is_empty() {
+      expected.push(
+        "    The queues were empty at tick {lull}, and the source's timer has sent more since."
+      )
+
+      // No event has come since the lull, so only the timer can have made the source issue.
+      first_since = run.history.first_where(taking => taking.tick > lull)
+      expect first_since?.way == :issued and first_since?.router == run.case.source()
+    }
   }
+
+  expect lines.map(line => Text(line)) == expected
 }
