@@ -80,6 +80,6 @@
 - A network needn't be connected. Routers that are cut off just miss the news.
 - `--watch` leaves out ticks in which no router took a number, and doesn't show copies being lost.
 - A peek's `drained` and `overloaded` count from the latest event up to its tick, so a later event
-  can undo them. As in the report, a drained scheme may have a refresh waiting.
+  can undo them.
 - "--peek is past the run's last tick, 1000" writes the tick without a comma. If `--ticks` would also
   cut off an event, that's the mistake that's reported.

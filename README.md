@@ -129,6 +129,12 @@ The verdict is judged as at the end of a run, from the ticks and events up to an
 peek at the last tick agrees with the report. But a storm is only ENDLESS once none of the script's
 events is still to come, since one might cure it. Until then it's undecided.
 
+A refresh can refill queues that have drained. The peek then says when they were first empty, from
+the latest event on:
+
+      plain: drained, with 950 updates waiting.
+        The queues were empty at tick 1, and the source's timer has sent more since.
+
 N is from 1 to the run's time limit, which a peek doesn't change. Anything else is refused.
 
 ## What's proved

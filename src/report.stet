@@ -30,12 +30,12 @@ pub fn compare(script: Script, trials: [Trial]) -> Text {
 pub fn peeks(trials: [Trial]) -> Text {
   tick = trials[0].peek?.tick else return ""
   lines = trials.map(
-    each => peek_line(each.network.rules.scheme, each.peek else panic("all three runs peek alike"))
+    each => peek_lines(each.network.rules.scheme, each.peek else panic("all three runs peek alike"))
   )
   "\nAt the end of tick {tick}:\n{lines.join("")}"
 }
 
-fn peek_line(scheme: Scheme, peek: Peek) -> Text {
+fn peek_lines(scheme: Scheme, peek: Peek) -> Text {
   claim result.starts_with("  {scheme.name}: ENDLESS") == (peek.verdict is :endless(_))
 
   // The count comes last, unless it would seem to contradict the verdict.
@@ -48,7 +48,12 @@ fn peek_line(scheme: Scheme, peek: Peek) -> Text {
   )
 
   waiting = peek.waiting.with_noun("update", "updates")
-  "  {scheme.name}: {word_for(peek.verdict)}, with {waiting} waiting.\n"
+  line = "  {scheme.name}: {word_for(peek.verdict)}, with {waiting} waiting.\n"
+  if peek.verdict is :drained(lull) and peek.waiting > 0 {
+    "{line}    The queues were empty at tick {lull}, and the source's timer has sent more since.\n"
+  } else {
+    line
+  }
 }
 
 table word_for(verdict: Verdict) -> Str {
