@@ -1,10 +1,7 @@
 # Notes
 
 ## Open questions about the spec
-- Should a peek have a word of its own for a storm that only a later event could end? The ticket for
-  `--peek` judges tick N from the events up to N alone. That would call the storm in `the-patch`
-  ENDLESS at tick 79, under a report that says it drained, and so break rule 2. The rule is kept:
-  while any event is still to come, a peek says `undecided` where it would have said `ENDLESS`.
+None.
 
 ## Rules that must always hold
 1. A circle that I'm shown is real. Its updates were in this run, and each beats the one before it,

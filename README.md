@@ -106,7 +106,7 @@ the number after that one. On the circle it acts like any other router.
   updates are still waiting on the loop. Where a storm has more than three updates, later laps may
   skip some of those, or take others in their place.
 - **overloaded:** plain numbers drained, but ended more than a refresh interval after the queues
-  were last empty.
+  were last empty, however small they are.
 - **undecided:** time ran out first. With plain numbers, a higher limit may never help: if the
   refreshes keep the queues busy from the last event on, it takes a longer `lifetime`, as the report
   says.

@@ -1,5 +1,7 @@
 # Reviews
 
+The owner has since decided points 1 to 7 below. README.md says what holds today.
+
 ## 2027-01-08, at 39db45a: no bug found
 
 All of this was tried on the built program.
