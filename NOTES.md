@@ -63,7 +63,7 @@ None.
   output. For a script, the message gives the first line that goes over, and the limit. If that line
   has too many routers and too many lines, it gives the limit on routers.
 - A line's length comes before any other mistake in it, but not before one in an earlier line. It
-  counts the bytes that were typed, UTF-8 or not, apart from one byte-order mark at the start of a script.
+  counts the bytes that were typed, UTF-8 or not, apart from one byte-order mark at a script's start.
 - A run of 10,000 ticks can't be made longer, so its undecided verdicts leave out "Try a higher
   --ticks.", whether or not `--ticks` was given.
 - `--also` adds its lines at the script's end, and a later `source` or `lifetime` line wins. Each

@@ -169,11 +169,15 @@ where a rule below says what's printed.
 - **A peek is the run's own.** The count that it prints is how many updates were waiting at the end
   of that tick, in the run that's reported. It prints ENDLESS only if a loop was locked then, and no
   event was still to come. Its other verdicts follow the rule above, for the ticks and events up to
-  then, and at the last tick it has the run's verdict. A peek past the last tick is refused. All the
-  other rules here hold with or without a peek.
+  then, and at the last tick it has the run's verdict. If it's drained with updates waiting, and only
+  then, it ends by saying when the queues were empty. That the source's timer sent those updates is
+  only tested. A peek past the last tick is refused. All the other rules here hold with or without
+  a peek.
 - **No run goes beyond the limits** on routers, lines, events and ticks. The time limit that the
   program chooses is within them too, and still leaves 200 ticks after the last event.
-- **No event is dropped to fit.** A script that's accepted has as many events as `at` lines.
+- **No event is dropped to fit.** A script that's accepted has as many events as `at` lines, and no
+  line that was found too long. Splitting the text into lines, and measuring them, are only tested.
+- **A long line isn't hoarded.** At most 4,006 bytes of one are kept from one read to the next.
 - On the circle, the comparison is the ARPANET's. Of two different numbers, exactly one wins.
 - Plain numbers can't form a circle, even with flushes, and no circle includes a number from the
   lollipop's straight run.
@@ -202,8 +206,11 @@ That covers:
   that stopped at that tick would.
 - That following an undecided verdict's advice leads to a verdict.
 
-Line endings have generated scripts of their own. Fixed examples on both sides of each limit check
-that a script within it is accepted with its whole network, and how one beyond it is refused.
+Line endings, control codes, commas in numbers, and the lengths of lines and names have generated
+tests of their own. A name's length is also checked whenever a router is added. Fixed examples on
+both sides of each limit check that a script within it is accepted with its whole network, and how
+one beyond it is refused.
 
 A run keeps every copy that any router takes, so a storm's memory grows with routers times ticks.
-At the limits, a storm takes about 2 seconds and 600 MB, or 3 seconds and 1.3 GB with `--watch`.
+At the limits, a storm takes about 2 seconds and 600 MB, or 4 seconds and 1.3 GB with `--watch`,
+which prints over 200 MB if all 1,000 routers have the longest names.
