@@ -15,6 +15,13 @@ fn refusal(message: Str) -> CommandResult {
   CommandResult { exit_code: 2, stderr: "floods: {message}\n" }
 }
 
+// The paragraphs that end a report, one for each scheme.
+fn verdicts(arguments: Str, input: Str = "") -> List<Text> {
+  answered = run_command(arguments, input: input)
+  expect answered.exit_code == 0
+  answered.stdout.split_text("\n\n").list().last_items(3).map(paragraph => Text(paragraph))
+}
+
 test "a whole report, from a file or standard input" with scenarios {
   expected = """
     All three schemes face one script: 1 event on 5 routers and 5 lines, for 8 ticks.
@@ -504,14 +511,12 @@ test "a run whose remedies are all undone doesn't mention them" with scenarios {
 
 // The first word of each scheme's verdict, and whether its latest news reached every router.
 fn outcomes(arguments: Str) -> Text {
-  paragraphs = run_command(arguments).stdout.split_text("\n\n").list()
-  paragraphs.last_items(3)
-    .map(paragraph => {
-      verdict =
-        paragraph.words().get(1) else panic("a paragraph begins with a scheme and a verdict")
-      if paragraph.contains("news is missing") { "{verdict} stale" } else { "{verdict}" }
-    })
-    .join(" | ")
+  summaries = verdicts(arguments).map(paragraph => {
+    word = paragraph.words().get(1) else panic("a paragraph begins with a scheme and a verdict")
+    if paragraph.contains("news is missing") { "{word} stale" } else { "{word}" }
+  })
+
+  summaries.join(" | ")
 }
 
 test "each exhibit goes as its story says" with scenarios {
@@ -861,7 +866,7 @@ test "a peek that says drained with updates waiting says when the queues were em
   })
 }
 
-test "a peek outside the run is refused" with scenarios {
+test "a peek past the run's last tick is refused" with scenarios {
   with_tool(() => {
     expect run_command("play --help").stdout.contains("--peek N")
     expect run_command("play 1980 --peek {each(301, 10_000)}")
@@ -870,10 +875,6 @@ test "a peek outside the run is refused" with scenarios {
       == refusal("--peek is past the run's last tick, 1000")
     expect run_command("play the-patch -t 89 --peek 90")
       == refusal("--ticks would cut off the script's event at tick 280")
-    for tick in ["0", "-1", "10001", "soon", "99999999999999999999"] {
-      expect run_command("play 1980 --peek {tick}")
-        == refusal("--peek: must be 1 to 10,000 (see --help)")
-    }
   })
 }
 
@@ -911,13 +912,6 @@ test "and so is a peek during a refresh" with scenarios {
 
     expect explained >= 50
   })
-}
-
-// One paragraph for each scheme.
-fn verdicts(arguments: Str, input: Str) -> List<Text> {
-  answered = run_command(arguments, input: input)
-  expect answered.exit_code == 0
-  answered.stdout.split_text("\n\n").list().last_items(3).map(paragraph => Text(paragraph))
 }
 
 // Does what each undecided verdict suggests, and nothing else.
@@ -1100,19 +1094,24 @@ test "--ticks and --peek mean the same with their commas" (ticks: Limit, peek: L
   })
 }
 
-test "with or without commas, any other --ticks or --peek is told the limits" with scenarios {
-  option = each("--ticks", "--peek")
+test "a --ticks or --peek that isn't a number from 1 to 10,000 is told the limits" with scenarios {
+  (short, option) = each(("-t", "--ticks"), ("--peek", "--peek"))
   huge = "9".repeat(40)
-  numbers: List<Text> = ["0", "10,001", "-1,000", huge, huge.with_commas(), "-{huge}"]
-  others: List<Text> = [
-    "", "98,00", "0,005", "1,,000", "1,000,", ",100", "+1,000", "5.0", " 5", "-x",
-  ]
-  with_tool(
-    () => for word in numbers + others {
-      expect run_command("play 1980 '{option}={word}'")
-        == refusal("{option}: must be 1 to 10,000 (see --help)")
+  too_low: List<Text> = ["0", "-1", "-1,000", "-{huge}"]
+  too_high: List<Text> = ["10001", "10,001", "{1 << 40}", "9".repeat(20), huge, huge.with_commas()]
+  bad_commas: List<Text> = ["98,00", "0,005", "1,,000", "1,000,", ",100", "+1,000"]
+  others: List<Text> = ["", "soon", "5.0", " 5"]
+  expected = refusal("{option}: must be 1 to 10,000 (see --help)")
+  with_tool(() => {
+    expect run_command("play --help").stdout.contains("1 to 10,000")
+    for word in too_low + too_high + bad_commas + others {
+      expect run_command("play 1980 '{option}={word}'") == expected
+      expect run_command("play 1980 {short} '{word}'") == expected
     }
-  )
+
+    // By itself, this would look like another option.
+    expect run_command("play 1980 {option}=-x") == expected
+  })
 }
 
 test "a network beyond the limits is refused" with scenarios {
@@ -1220,19 +1219,6 @@ test "events from --also count toward the limits" with scenarios {
       == refusal("line 1002 (at 3 send): a script has at most 1,000 events")
     expect run_command("play 1980 --also 'at 9801 send'")
       == refusal("line 12 (at 9801 send): a tick is a number from 1 to 9,800")
-  })
-}
-
-test "more than 10,000 ticks are refused" with scenarios {
-  with_tool(() => {
-    expect run_command("play --help").stdout.contains("1 to 10,000")
-    for ticks in [10_001, 1 << 40] {
-      expect run_command("play 1980 -t {ticks}")
-        == refusal("--ticks: must be 1 to 10,000 (see --help)")
-    }
-
-    expect run_command("play 1980 -t 99999999999999999999")
-      == refusal("--ticks: must be 1 to 10,000 (see --help)")
   })
 }
 
