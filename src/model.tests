@@ -273,7 +273,7 @@ pub fn samples() -> List<Case> {
   untreated + cases.with_remedies(untreated) + cases.bypassed_rings(400)
 }
 
-test "so do an even spread of runs" {
+test "an even spread of runs agrees with the model" {
   for case in samples() { expect_agreement(case) }
 }
 
@@ -335,7 +335,7 @@ test "a run that's called endless stays busy in the model, where its circle is s
   expect_real_storms(calm.with_storm(when, pick))
 }
 
-test "so does each in the spread" {
+test "each run in the spread that's called endless stays busy in the model" {
   for case in samples() { expect_real_storms(case) }
 }
 
@@ -353,7 +353,13 @@ test "given time, a run on a circle either drains or is proven endless" (
   expect not late_verdicts(calm.with_storm(when, pick)).has(:out_of_time)
 }
 
-test "storms of both kinds outlive a cut, and a patch" {
+test "given time, each run on a circle in the spread is decided, even if no single line is locked" {
+  verdicts = samples().flat_map(case => late_verdicts(case))
+  expect not verdicts.has(:out_of_time)
+  expect verdicts.count(each => each is :endless(storm) and storm.lock.routers.size > 2) >= 5
+}
+
+test "storms on one line and storms round a ring each outlive a cut, and a patch" {
   var survivors = Set<(Text, Bool)>()
   for case in samples() {
     :endless(storm) = late_verdicts(case)[0] else continue
@@ -363,12 +369,6 @@ test "storms of both kinds outlive a cut, and a patch" {
   }
 
   expect survivors.size == 4
-}
-
-test "that goes for the spread too, where some storms lock no single line" {
-  verdicts = samples().flat_map(case => late_verdicts(case))
-  expect not verdicts.has(:out_of_time)
-  expect verdicts.count(each => each is :endless(storm) and storm.lock.routers.size > 2) >= 5
 }
 
 fn peeks_at(case: Case, tick: Int) -> List<trial.Peek> {
@@ -401,7 +401,7 @@ test "a peek agrees with the model, and is never endless in a run that empties l
   }
 }
 
-test "so do peeks all through the spread, which has each kind" {
+test "peeks all through the spread agree with the model, and have each kind of verdict" {
   set_time_limit(120s)
   var seen = Set<(Int, Bool)>()
   for index, case in samples() {

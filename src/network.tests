@@ -83,7 +83,7 @@ test "three copies lock a line, if they lie on a circle" {
   }
 }
 
-test "the same three numbers in the wrong order lock nothing, and drain" {
+test "the three numbers of 1980 in the wrong order lock nothing, and drain" {
   var network = network_of(:circle, :line(2), 44)
   network.tick([:flip(0, [2]), :flip(0, [5])])
   while network.waiting() > 0 {
@@ -101,7 +101,7 @@ test "a long queue of good updates isn't a lock, if it spans less than half a la
   }
 }
 
-test "a longer one is, since the echoes of the first then beat the last" {
+test "a queue of more than half a lap is a lock, since its first update's echo beats its last" {
   var network = network_of(:circle, :line(3), 50)
   network.tick(List.filled<Action>(each(34, 200), :send))
   network.idle(5)

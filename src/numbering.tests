@@ -10,7 +10,7 @@ test "a restarted source loses to the whole circle only on the lollipop" {
   expect Scheme.circle.beats(old_number, Scheme.circle.first()) == (1 <= old_number <= 32)
 }
 
-test "counting on" {
+test "a circle counts on from 63 to 0, where plain numbers run out" {
   expect Scheme.circle.after(63) == 0 and Scheme.lollipop.after(63) == 0
   expect Scheme.plain.after(63) is none and Scheme.plain.after(62) == 63
   expect Scheme.lollipop.after(-1) == 0

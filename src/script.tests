@@ -197,7 +197,7 @@ test "the routers of network and link lines count together" {
   expect parse("network ring 1000\nlink 1 3\nlink a 1") fails :bad_line(3, _, :too_many_routers)
 }
 
-test "so do their lines, and a link that goes over both limits has too many routers" {
+test "a shape's links and added ones count together, and one over both limits has too many routers" {
   full = "network mesh 100\n" + List.filled_by(50, i => "link 1 x{i}\n").join("")
   expect_whole_or_refused(full, 150, 5000)
   expect parse(full + each("link x1 x2", "link a b")) fails :bad_line(52, _, :too_many_links)
