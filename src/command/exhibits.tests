@@ -2,6 +2,40 @@
 import server/scenarios { CommandResult, run_command }
 import /src/main { verdicts, with_tool }
 
+test "list gives each exhibit's name and title" with scenarios {
+  expected = """
+    1980         Three copies of one update, and each looks newer than the last.
+    amnesia      What the lollipop's straight run is for: a source that forgets its number.
+    last-number  What flushing is for, and what plain numbers cost: they can run out.
+    left-behind  What aging is for: a source whose own number slips back.
+    near-miss    The same damage as in 1980, but the bits never come back.
+    off-and-on   Turning it off and on again only works if everyone does it at once.
+    quarantine   Unplugging the faulty router, one tick too late.
+    the-patch    What ended the real storm: a patch that makes routers ignore the updates.
+
+    """
+  with_tool(() => {
+    expect run_command("list") == CommandResult { stdout: expected }
+  })
+}
+
+test "show prints an exhibit's script" with scenarios {
+  expected = """
+    # The same damage as in 1980, but the bits never come back.
+    #
+    # Every router takes 8 for the newest number, and that's the end of it. A storm needs all three
+    # copies on the move, in the order in which they beat each other.
+    network arpanet
+    source BBN 44
+    at 5 flip HARV 2  # 44 becomes 40
+    at 5 flip HARV 5  # 40 becomes 8
+
+    """
+  with_tool(() => {
+    expect run_command("show near-miss") == CommandResult { stdout: expected }
+  })
+}
+
 // The first word of each scheme's verdict, and whether its latest news reached every router.
 fn outcomes(arguments: Str) -> Text {
   summaries = verdicts(arguments).map(paragraph => {
@@ -135,5 +169,111 @@ test "the patch's whole report" with scenarios {
   with_tool(() => {
     input = run_command("show the-patch").stdout
     expect run_command("run -", input: input) == CommandResult { stdout: expected }
+  })
+}
+
+test "amnesia's whole output, with the lollipop watched" with scenarios {
+  expected = """
+    # What the lollipop's straight run is for: a source that forgets its number.
+    #
+    # The source reboots and starts counting again, while the others still hold its update 20. On the
+    # circle it can't tell that 20 is a ghost of its former self. On a straight run it can, and jumps to
+    # 21.
+    network ring 8
+    source 1 20
+    at 5 reboot 1
+
+    The numbers that each router took under lollipop (* damaged there, + issued there, x a flush)
+    tick         1   2   3   4   5   6   7   8
+       0        20  20  20  20  20  20  20  20
+       5  +-64 +21   ·   ·   ·   ·   ·   ·   ·
+       7         ·  21   ·   ·   ·   ·   ·  21
+       8         ·   ·  21   ·   ·   ·  21   ·
+       9         ·   ·   ·  21   ·  21   ·   ·
+      10         ·   ·   ·   ·  21   ·   ·   ·
+
+    All three schemes face one script: 1 event on 8 routers and 8 lines, for 20 ticks.
+
+    Most updates waiting in queues
+    ticks  circle            lollipop          plain
+      1-2  0                 0                 0
+      3-4  0                 0                 0
+      5-6  5 ██████████████  5 ██████████████  5 ██████████████
+      7-8  0                 5 ██████████████  5 ██████████████
+     9-10  0                 4 ███████████▎    4 ███████████▎
+    11-12  0                 0                 0
+    13-14  0                 0                 0
+    15-16  0                 0                 0
+    17-18  0                 0                 0
+    19-20  0                 0                 0
+
+    circle: drained. The queues were empty at tick 7.
+      The latest news is missing at 8 of 8 routers.
+
+    lollipop: drained. The queues were empty at tick 11.
+      Every router has had the latest news since tick 10.
+
+    plain: drained. The queues were empty at tick 11.
+      The source refreshes its update every 80 ticks, so that it doesn't age out.
+      Every router has had the latest news since tick 10.
+
+    """
+  with_tool(() => {
+    expect run_command("play amnesia --watch lollipop --ticks 20")
+      == CommandResult { stdout: expected }
+  })
+}
+
+test "the last number's whole output, with plain numbers watched" with scenarios {
+  expected = """
+    # What flushing is for, and what plain numbers cost: they can run out.
+    #
+    # A flip takes one copy from 31 to 63. A circle just carries on to 0. With plain numbers, the source
+    # has to flush its update from every router, and its news waits until the flush has expired.
+    network star 6
+    source 2 31
+    at 5 flip 5 5  # at router 5, 31 becomes 63
+    at 15 send
+
+    The numbers that each router took under plain (* damaged there, + issued there, x a flush)
+    tick    1     2    3    4    5    6
+       0   31    31   31   31   31   31
+       5    ·     ·    ·    ·  *63    ·
+       6   63     ·    ·    ·    ·    ·
+       7    ·  +x63   63   63    ·   63
+       8  x63     ·    ·    ·    ·    ·
+       9    ·     ·  x63  x63  x63  x63
+      47    ·    +0    ·    ·    ·    ·
+      48    0     ·    ·    ·    ·    ·
+      49    ·     ·    0    0    0    0
+
+    All three schemes face one script: 2 events on 6 routers and 5 lines, for 60 ticks.
+
+    Most updates waiting in queues
+    ticks  circle       lollipop     plain
+      1-6  5 ████████▊  5 ████████▊  5 ████████▊
+     7-12  4 ███████    4 ███████    8 ██████████████
+    13-18  5 ████████▊  5 ████████▊  2 ███▌
+    19-24  2 ███▌       2 ███▌       0
+    25-30  0            0            0
+    31-36  0            0            0
+    37-42  0            0            0
+    43-48  0            0            5 ████████▊
+    49-54  0            0            4 ███████
+    55-60  0            0            0
+
+    circle: drained. The queues were empty at tick 21.
+      Every router has had the latest news since tick 17.
+
+    lollipop: drained. The queues were empty at tick 21.
+      Every router has had the latest news since tick 17.
+
+    plain: drained. The queues were empty at tick 15.
+      The source refreshes its update every 80 ticks, so that it doesn't age out.
+      Every router has had the latest news since tick 49.
+
+    """
+  with_tool(() => {
+    expect run_command("play last-number -w plain -t 60") == CommandResult { stdout: expected }
   })
 }

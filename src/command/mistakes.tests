@@ -6,6 +6,7 @@ test "mistakes are refused" with scenarios {
   with_tool(() => {
     expect run_command("run x") == refusal("\"x\": no such file or folder")
     expect run_command("play x") == refusal("there's no exhibit called x. Try floods list")
+    expect run_command("play 1981") == refusal("there's no exhibit called 1981. Try floods list")
     expect run_command("run -") == refusal("the script needs a network line or a link line")
     expect run_command("run -", input: "link a b\n at 0 send")
       == refusal("line 2 (at 0 send): a tick is a number from 1 to 9,800")
@@ -21,5 +22,13 @@ test "mistakes are refused" with scenarios {
     expect run_command("run reboot.txt -t 1")
       == refusal("--ticks would cut off the script's event at tick 2")
     expect run_command("run reboot.txt -t 0").exit_code == 2
+  })
+}
+
+test "a --ticks that cuts off an event is reported before a peek past the last tick"
+    with scenarios {
+  with_tool(() => {
+    expect run_command("play off-and-on --ticks 100 --peek 200")
+      == refusal("--ticks would cut off the script's event at tick 280")
   })
 }

@@ -1,5 +1,5 @@
 // The report as a whole, and --watch, in fixed examples and against the model.
-import server/scenarios { CommandResult, run_command }
+import server/scenarios { CommandResult, run_command, write_file }
 import /src/cases { Case, Pick, When }
 import /src/main { reboot_script, with_tool }
 import /src/model
@@ -60,6 +60,52 @@ test "watching shows each number that a router takes" with scenarios {
 
       All three schemes
       """)
+  })
+}
+
+test "--also overrides a file that has two byte-order marks and no last ending" with scenarios {
+  expected = """
+    The numbers that each router took under circle (* damaged there, + issued there, x a flush)
+    tick   a   b
+       0  63  63
+       3   ·  +0
+       4   0   ·
+       7   ·  +1
+       8   1   ·
+
+    All three schemes face one script: 2 events on 2 routers and 1 line, for 20 ticks.
+
+    Most updates waiting in queues
+    ticks  circle            lollipop          plain
+      1-2  0                 0                 0
+      3-4  1 ██████████████  1 ██████████████  1 ██████████████
+      5-6  0                 0                 0
+      7-8  1 ██████████████  1 ██████████████  0
+     9-10  0                 0                 1 ██████████████
+    11-12  0                 0                 0
+    13-14  0                 0                 0
+    15-16  0                 0                 0
+    17-18  0                 0                 0
+    19-20  0                 0                 0
+
+    circle: drained. The queues were empty at tick 9.
+      Every router has had the latest news since tick 8.
+
+    lollipop: drained. The queues were empty at tick 9.
+      Every router has had the latest news since tick 8.
+
+    plain: drained. The queues were empty at tick 7.
+      The source refreshes its update every 12 ticks, so that it doesn't age out.
+      Every router has had the latest news since tick 10.
+
+    """
+  with_tool(() => {
+    write_file(
+      "mine.txt",
+      "\u{feff}\u{feff}link a b\nsource a 5\nlifetime 400\nat +3 send\nat 007 send # no ending",
+    )
+    expect run_command("run mine.txt -a 'source b 63' -a 'lifetime 24' -t 20 -w circle")
+      == CommandResult { stdout: expected }
   })
 }
 

@@ -1,5 +1,5 @@
 // Which runs are called endless, and the circle and the loop that are shown for them.
-import server/scenarios { run_command }
+import server/scenarios { CommandResult, run_command }
 import /src/main { verdicts, with_tool }
 
 const storm_script = "link a b\nsource a 44\nat 1 flip b 2 5\nat 1 flip b 5\nat 1 flip b 2\n"
@@ -37,6 +37,49 @@ test "three numbers that chase each other round a ring are endless" with scenari
         The updates waiting on a loop of 12 routers, through 1, 12 and 11, run 1 whole lap ahead of them.
         Each one that they take is passed on round the loop, so they can never catch up.
       """)
+  })
+}
+
+test "a chase's whole report, in which the queues stay small" with scenarios {
+  expected = """
+    All three schemes face one script: 3 events on 12 routers and 12 lines, for 300 ticks.
+
+    Most updates waiting in queues
+      ticks  circle            lollipop          plain
+       1-30  6 ██████████████  6 ██████████████  5 ███████████▊
+      31-60  6 ██████████████  6 ██████████████  0
+      61-90  6 ██████████████  6 ██████████████  5 ███████████▊
+     91-120  6 ██████████████  6 ██████████████  4 █████████▍
+    121-150  6 ██████████████  6 ██████████████  0
+    151-180  6 ██████████████  6 ██████████████  5 ███████████▊
+    181-210  6 ██████████████  6 ██████████████  0
+    211-240  6 ██████████████  6 ██████████████  0
+    241-270  6 ██████████████  6 ██████████████  5 ███████████▊
+    271-300  6 ██████████████  6 ██████████████  0
+
+    circle: ENDLESS, and proven so. Router 1 last went round this circle:
+        tick 289  #8 beats #44   28 ahead  001000, damaged in 1 at tick 1
+        tick 290  #40 beats #8   32 ahead  101000, damaged in 2 at tick 1
+        tick 295  #44 beats #40   4 ahead  101100, the original
+      The updates waiting on a loop of 12 routers, through 1, 12 and 11, run 1 whole lap ahead of them.
+      Each one that they take is passed on round the loop, so they can never catch up.
+      Every router has had the latest news since the start.
+
+    lollipop: ENDLESS, and proven so. Router 1 last went round this circle:
+        tick 289  #8 beats #44   28 ahead  001000, damaged in 1 at tick 1
+        tick 290  #40 beats #8   32 ahead  101000, damaged in 2 at tick 1
+        tick 295  #44 beats #40   4 ahead  101100, the original
+      The updates waiting on a loop of 12 routers, through 1, 12 and 11, run 1 whole lap ahead of them.
+      Each one that they take is passed on round the loop, so they can never catch up.
+      Every router has had the latest news since the start.
+
+    plain: drained. The queues were empty at tick 14.
+      The source refreshes its update every 80 ticks, so that it doesn't age out.
+      Every router has had the latest news since the start.
+
+    """
+  with_tool(() => {
+    expect run_command("run -", input: chase_script) == CommandResult { stdout: expected }
   })
 }
 
