@@ -233,7 +233,7 @@ pub fn Model.up_to_date_since(self) -> Int? {
 
 fn Model.allows(self, verdict: trial.Verdict) -> Bool {
   match @ending() {
-    :busy => verdict is :endless(_) | :out_of_time
+    :busy => verdict is :endless(_) | :undecided
     :overloaded(tick) => verdict == :overloaded(tick)
     :drained(tick) => verdict == :drained(tick)
   }
@@ -349,13 +349,13 @@ test "given time, a run on a circle either drains or is proven endless" (
   when: When,
   pick: Pick,
 ) {
-  expect not late_verdicts(calm).has(:out_of_time)
-  expect not late_verdicts(calm.with_storm(when, pick)).has(:out_of_time)
+  expect not late_verdicts(calm).has(:undecided)
+  expect not late_verdicts(calm.with_storm(when, pick)).has(:undecided)
 }
 
 test "given time, each run on a circle in the spread is decided, even if no single line is locked" {
   verdicts = samples().flat_map(case => late_verdicts(case))
-  expect not verdicts.has(:out_of_time)
+  expect not verdicts.has(:undecided)
   expect verdicts.count(each => each is :endless(storm) and storm.lock.routers.size > 2) >= 5
 }
 
@@ -411,7 +411,7 @@ test "peeks all through the spread agree with the model, and have each kind of v
       kind = match peek.verdict {
         :drained(_) => 0
         :overloaded(_) => 1
-        :out_of_time => 2
+        :undecided => 2
         :endless(_) => 3
       }
 

@@ -66,7 +66,7 @@ pub spec fn Verdict.fits_queues(self, script: Script, scheme: Scheme, limit: Tic
     :overloaded(tick) => tick < limit
       and waiting_after(script, scheme, tick) == 0
       and is_busy(script, scheme, tick + 1, limit)
-    :endless(_) | :out_of_time => is_busy(script, scheme, settled(script, limit), limit)
+    :endless(_) | :undecided => is_busy(script, scheme, settled(script, limit), limit)
   }
 }
 

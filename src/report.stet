@@ -60,7 +60,7 @@ table word_for(verdict: Verdict) -> Str {
   :drained(_)    => "drained"
   :overloaded(_) => "overloaded"
   :endless(_)    => "ENDLESS"
-  :out_of_time   => "undecided"
+  :undecided     => "undecided"
 }
 
 fn remedies_line(network: Network) -> Text {
@@ -103,7 +103,7 @@ fn outcome(script: Script, run: Trial) -> Text {
   claim result.starts_with("{run.network.rules.scheme.name}: ENDLESS")
     == (run.verdict is :endless(_))
   claim result.starts_with("{run.network.rules.scheme.name}: undecided")
-    == (run.verdict is :out_of_time)
+    == (run.verdict is :undecided)
 
   network = run.network
   waiting = network.waiting().with_noun("update", "updates")
@@ -114,7 +114,7 @@ fn outcome(script: Script, run: Trial) -> Text {
       "That's no circle: the source sends again before the last flood is over. Try a longer lifetime.",
     ]
     :endless(found) => storm_lines(script.topology.names, network, found)
-    :out_of_time => [
+    :undecided => [
       "undecided. Time ran out with {waiting} waiting.",
       if network.now < trial.max_ticks {
         "That doesn't settle anything. Try a higher --ticks."
@@ -124,7 +124,7 @@ fn outcome(script: Script, run: Trial) -> Text {
     ]
   }
 
-  if run.verdict is :out_of_time and network.rules.scheme is :plain {
+  if run.verdict is :undecided and network.rules.scheme is :plain {
     lines.push("If the source's refreshes keep the queues busy, try a longer lifetime.")
   }
 

@@ -17,7 +17,7 @@ pub type Verdict =
   | drained(Tick)     // the first tick, from the latest event on, that left every queue empty
   | overloaded(Tick)  // they drained, but refreshes have kept them busy since this tick
   | endless(Storm)
-  | out_of_time  // which says nothing about what would have come next
+  | undecided  // they haven't drained, and no storm is proven, so either may still happen
 
 // The most updates that were waiting after any of these ticks.
 pub data Span { first: Tick, last: Tick, peak: Int }
@@ -186,8 +186,8 @@ fn judge(script: Script, network: Network, drained_at: Tick?, last_empty: Tick) 
   }
 
   // No storm is endless while an event that might cure it is still to come.
-  if network.now < script.last_tick() { return :out_of_time }
-  if storm.find(network) is some(found) { :endless(found) } else { :out_of_time }
+  if network.now < script.last_tick() { return :undecided }
+  if storm.find(network) is some(found) { :endless(found) } else { :undecided }
 }
 
 fn record(edit spans: List<Span>, span_ticks: Int, tick: Tick, waiting: Int) {
