@@ -2,6 +2,7 @@
 import unicode
 import ./network { Lock, Network, Sent }
 import ./numbering { Scheme }
+import ./router { Rules }
 import ./script { Script }
 import ./storm { Storm }
 import ./trial { Peek, Trial, Verdict }
@@ -99,59 +100,75 @@ fn bar(value: Int, highest: Int) -> Text {
   "█".repeat(eighths / 8) + part_cells[eighths % 8]
 }
 
+// One scheme's paragraph.
 fn outcome(script: Script, run: Trial) -> Text {
   claim result.starts_with("{run.network.rules.scheme.name}: ENDLESS")
     == (run.verdict is :endless(_))
   claim result.starts_with("{run.network.rules.scheme.name}: undecided")
     == (run.verdict is :undecided)
 
-  network = run.network
-  waiting = network.waiting().with_noun("update", "updates")
-  var lines: List<Text> = match run.verdict {
-    :drained(tick) => ["drained. The queues were empty at tick {tick}."]
-    :overloaded(tick) => [
-      "overloaded. The queues were last empty at tick {tick}, and ended with {waiting} waiting.",
-      "That's no circle: the source sends again before the last flood is over. Try a longer lifetime.",
-    ]
-    :endless(found) => storm_lines(script.topology.names, network, found)
-    :undecided => [
-      "undecided. Time ran out with {waiting} waiting.",
-      if network.now < trial.max_ticks {
-        "That doesn't settle anything. Try a higher --ticks."
-      } else {
-        "That doesn't settle anything."
-      },
-    ]
-  }
-
-  if run.verdict is :undecided and network.rules.scheme is :plain {
-    lines.push("If the source's refreshes keep the queues busy, try a longer lifetime.")
-  }
-
-  if run.verdict is :drained(_) and network.waiting() > 0 {
-    lines.push("The source's timer has sent more since, and the run ended with {waiting} waiting.")
-  }
-
-  if network.rules.scheme is :plain {
-    lines.push(
-      "The source refreshes its update every {network.rules.refresh_interval()} ticks, so that it doesn't age out."
-    )
-  }
-
-  if run.verdict is :endless(_) and network.has_cut_or_patch() {
-    lines.push(
-      "Updates are waiting for {network.busy_routers()} of {network.routers.size} routers."
-    )
-  }
-
-  lines.push(news_line(run))
-  for (tick, id) in network.missed_flips {
-    lines.push(
-      "At tick {tick}, router {script.topology.names[id]} held no copy for the flip to damage."
-    )
-  }
-
+  (names, network) = (script.topology.names, run.network)
+  lines = verdict_lines(run.verdict, names, network)
+    + refresh_lines(network.rules)
+    + [news_line(run)]
+    + missed_flip_lines(names, network)
   "{network.rules.scheme.name}: {lines.join("\n  ")}\n"
+}
+
+// All that a report says because of its verdict.
+fn verdict_lines(verdict: Verdict, names: [Text], network: Network) -> List<Text> {
+  word = word_for(verdict)
+  waiting = network.waiting().with_noun("update", "updates")
+  var lines = List<Text>()
+  match verdict {
+    :drained(tick) => {
+      lines.push("{word}. The queues were empty at tick {tick}.")
+      if network.waiting() > 0 {
+        lines.push(
+          "The source's timer has sent more since, and the run ended with {waiting} waiting."
+        )
+      }
+    }
+    :overloaded(tick) => {
+      lines.push(
+        "{word}. The queues were last empty at tick {tick}, and ended with {waiting} waiting."
+      )
+      lines.push(
+        "That's no circle: the source sends again before the last flood is over. Try a longer lifetime."
+      )
+    }
+    :endless(found) => {
+      lines.push("{word}, and proven so. Router {names[found.router]} last went round this circle:")
+      lines += circle_lines(names, network, found.circle) + lock_lines(names, found.lock)
+      if network.has_cut_or_patch() {
+        lines.push(
+          "Updates are waiting for {network.busy_routers()} of {network.routers.size} routers."
+        )
+      }
+    }
+    :undecided => {
+      lines.push("{word}. Time ran out with {waiting} waiting.")
+      advice = if network.now < trial.max_ticks { " Try a higher --ticks." } else { "" }
+      lines.push("That doesn't settle anything.{advice}")
+      if network.rules.scheme is :plain {
+        lines.push("If the source's refreshes keep the queues busy, try a longer lifetime.")
+      }
+    }
+  }
+
+  lines
+}
+
+fn refresh_lines(rules: Rules) -> List<Text> {
+  if rules.scheme is not :plain { return [] }
+  interval = rules.refresh_interval()
+  ["The source refreshes its update every {interval} ticks, so that it doesn't age out."]
+}
+
+fn missed_flip_lines(names: [Text], network: Network) -> List<Text> {
+  network.missed_flips.map(
+    ((tick, id)) => "At tick {tick}, router {names[id]} held no copy for the flip to damage."
+  )
 }
 
 fn news_line(run: Trial) -> Text {
@@ -193,11 +210,9 @@ fn circle_rows(names: [Text], network: Network, circle: [Sent]) -> List<List<Tex
   rows
 }
 
-fn storm_lines(names: [Text], network: Network, found: Storm) -> List<Text> {
-  rows = circle_rows(names, network, found.circle)
-  ["ENDLESS, and proven so. Router {names[found.router]} last went round this circle:"]
-    + unicode.format_table(rows, [:left, :left, :right]).lines().map(row => "  {row}")
-    + lock_lines(names, found.lock)
+fn circle_lines(names: [Text], network: Network, circle: [Sent]) -> List<Text> {
+  rows = circle_rows(names, network, circle)
+  unicode.format_table(rows, [:left, :left, :right]).lines().map(row => "  {row}")
 }
 
 fn lock_lines(names: [Text], lock: Lock) -> List<Text> {
