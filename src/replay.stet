@@ -60,6 +60,16 @@ spec fn is_first_lull(script: Script, scheme: Scheme, tick: Int, now: Int) -> Bo
     and waiting_after(script, scheme, tick) == 0
 }
 
+spec fn Lulls.is_true_of(self, script: Script, scheme: Scheme, now: Int) -> Bool {
+  @last <= now
+    and is_busy(script, scheme, @last + 1, now)
+    and if @first is some(lull) {
+      is_first_lull(script, scheme, lull, now) and waiting_after(script, scheme, @last) == 0
+    } else {
+      is_busy(script, scheme, settled(script, now), now)
+    }
+}
+
 pub spec fn Verdict.fits_queues(self, script: Script, scheme: Scheme, limit: Tick) -> Bool {
   match self {
     :drained(tick) => is_first_lull(script, scheme, tick, limit)

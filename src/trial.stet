@@ -109,7 +109,7 @@ fn run(script: Script, scheme: Scheme, limit: Limit, peek_at: Limit?) -> Trial {
   rules = Rules { scheme, lifetime: script.lifetime }
   var network = Network(rules, script.topology, script.source, script.number)
   var spans = List<Span>(), next_event: Size = 0, peek: Peek? = none
-  var drained_at: Tick? = none, last_empty: Tick = 0, up_to_date_since: Tick? = 0
+  var lulls = Lulls {}, up_to_date_since: Tick? = 0
   for tick in 1..limit + 1 {
     invariant network.rules == rules and network.now == tick - 1
 
@@ -119,13 +119,7 @@ fn run(script: Script, scheme: Scheme, limit: Limit, peek_at: Limit?) -> Trial {
 
     invariant replay(script, scheme, tick - 1) is some(replayed) and identical(replayed, network)
     invariant is_chart_of(spans, script, scheme, tick - 1)
-    invariant last_empty < tick and is_busy(script, scheme, last_empty + 1, tick - 1)
-    invariant if drained_at is some(lull) {
-      is_first_lull(script, scheme, lull, tick - 1)
-        and waiting_after(script, scheme, last_empty) == 0
-    } else {
-      is_busy(script, scheme, settled(script, tick - 1), tick - 1)
-    }
+    invariant lulls.is_true_of(script, scheme, tick - 1)
 
     invariant if peek is some(taken) {
       peek_at is some(wanted) and taken.tick == wanted < tick and taken.is_true_of(script, scheme)
@@ -134,25 +128,23 @@ fn run(script: Script, scheme: Scheme, limit: Limit, peek_at: Limit?) -> Trial {
     }
 
     invariant if peek is some(taken) and taken.tick == tick - 1 {
-      taken.verdict == judge(script, network, drained_at, last_empty)
+      taken.verdict == judge(script, network, lulls)
     }
 
     actions = take_actions(script, edit next_event, tick)
     network.tick(actions)
     waiting = network.waiting()
     prove waiting == waiting_after(script, scheme, tick)
-    record(edit spans, limit.ceil_div(max_spans), tick, waiting)
-    if waiting == 0 { last_empty = tick }
-    if not actions.is_empty() { drained_at = none }
-    if drained_at is none and waiting == 0 { drained_at = tick }
+    add_to_chart(edit spans, limit.ceil_div(max_spans), tick, waiting)
+    lulls.note(tick, waiting, had_event: not actions.is_empty())
     is_up_to_date = network.up_to_date() == network.routers.size
     up_to_date_since = if is_up_to_date { up_to_date_since else tick } else { none }
     if peek_at is some(wanted) and tick == wanted {
-      peek = Peek { tick, verdict: judge(script, network, drained_at, last_empty), waiting }
+      peek = Peek { tick, verdict: judge(script, network, lulls), waiting }
     }
   }
 
-  verdict = judge(script, network, drained_at, last_empty)
+  verdict = judge(script, network, lulls)
   Trial { network, spans, verdict, up_to_date_since, peek }
 }
 
@@ -178,11 +170,25 @@ fn take_actions(script: Script, edit next_event: Size, tick: Tick) -> List<Actio
   actions
 }
 
-fn judge(script: Script, network: Network, drained_at: Tick?, last_empty: Tick) -> Verdict {
-  if drained_at is some(tick) {
+// A lull is a tick that left every queue empty.
+type Lulls {
+  first: Tick? = none,  // from the latest event on
+  last: Tick = 0,
+}
+
+fn Lulls.note(edit self, tick: Tick, waiting: Int, had_event: Bool) {
+  if had_event { @first = none }
+  if waiting == 0 {
+    @first = @first else tick
+    @last = tick
+  }
+}
+
+fn judge(script: Script, network: Network, lulls: Lulls) -> Verdict {
+  if lulls.first is some(tick) {
     // A run may happen to end during a refresh. It's only a backlog if that outlasts the next one.
-    has_backlog = network.now - last_empty > network.rules.refresh_interval()
-    return if has_backlog { :overloaded(last_empty) } else { :drained(tick) }
+    has_backlog = network.now - lulls.last > network.rules.refresh_interval()
+    return if has_backlog { :overloaded(lulls.last) } else { :drained(tick) }
   }
 
   // No storm is endless while an event that might cure it is still to come.
@@ -190,7 +196,7 @@ fn judge(script: Script, network: Network, drained_at: Tick?, last_empty: Tick) 
   if storm.find(network) is some(found) { :endless(found) } else { :undecided }
 }
 
-fn record(edit spans: List<Span>, span_ticks: Int, tick: Tick, waiting: Int) {
+fn add_to_chart(edit spans: List<Span>, span_ticks: Int, tick: Tick, waiting: Int) {
   if edit spans.last() is some(span) and tick < span.first + span_ticks {
     span.last = tick
     span.peak = max(span.peak, waiting)
