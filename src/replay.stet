@@ -54,6 +54,12 @@ spec fn settled(script: Script, now: Int) -> Int {
   script.events.filter(event => event.tick <= now).last()?.tick else 1
 }
 
+// This is why `Lulls.note` forgets the first lull just when a tick has an event.
+proof fn only_events_move_settled(script: Script, tick: Int) {
+  claim settled(script, tick)
+    == if actions_at(script.events, tick).is_empty() { settled(script, tick - 1) } else { tick }
+}
+
 spec fn is_first_lull(script: Script, scheme: Scheme, tick: Int, now: Int) -> Bool {
   settled(script, now) <= tick <= now
     and is_busy(script, scheme, settled(script, now), tick - 1)
@@ -68,6 +74,18 @@ spec fn Lulls.is_true_of(self, script: Script, scheme: Scheme, now: Int) -> Bool
     } else {
       is_busy(script, scheme, settled(script, now), now)
     }
+}
+
+// The network has faced just the events up to now, and all that's been noted of it is true.
+spec fn Progress.is_true_of(self, script: Script) -> Bool {
+  (scheme, now) = (@network.rules.scheme, @network.now)
+  replayed = replay(script, scheme, now) else return false
+  identical(replayed, @network)
+    and @network.rules.lifetime == script.lifetime
+    and is_first_from(script.events, @next_event, now + 1)
+    and @network.faced == script.events[..@next_event]
+    and is_chart_of(@spans, script, scheme, now)
+    and @lulls.is_true_of(script, scheme, now)
 }
 
 pub spec fn Verdict.fits_queues(self, script: Script, scheme: Scheme, limit: Tick) -> Bool {

@@ -1,5 +1,5 @@
 // Plays a script under each scheme, and judges how it went.
-part replay
+part progress, replay
 
 import ./network { Action, Event, Network }
 import ./numbering { Scheme }
@@ -106,85 +106,21 @@ fn run(script: Script, scheme: Scheme, limit: Limit, peek_at: Limit?) -> Trial {
   claim result.is_run_of(script, scheme, limit) and result.is_honest()
   claim result.is_accurate(script) and result.peeks_at(peek_at)
 
-  rules = Rules { scheme, lifetime: script.lifetime }
-  var network = Network(rules, script.topology, script.source, script.number)
-  var spans = List<Span>(), next_event: Size = 0, peek: Peek? = none
-  var lulls = Lulls {}, up_to_date_since: Tick? = 0
-  for tick in 1..limit + 1 {
-    invariant network.rules == rules and network.now == tick - 1
-
-    // The network has faced just the events from before this tick.
-    invariant is_first_from(script.events, next_event, tick)
-    invariant network.faced == script.events[..next_event]
-
-    invariant replay(script, scheme, tick - 1) is some(replayed) and identical(replayed, network)
-    invariant is_chart_of(spans, script, scheme, tick - 1)
-    invariant lulls.is_true_of(script, scheme, tick - 1)
-
-    invariant if peek is some(taken) {
-      peek_at is some(wanted) and taken.tick == wanted < tick and taken.is_true_of(script, scheme)
-    } else {
-      peek_at is not some(wanted) or wanted >= tick
-    }
-
-    invariant if peek is some(taken) and taken.tick == tick - 1 {
-      taken.verdict == judge(script, network, lulls)
-    }
-
-    actions = take_actions(script, edit next_event, tick)
-    network.tick(actions)
-    waiting = network.waiting()
-    prove waiting == waiting_after(script, scheme, tick)
-    add_to_chart(edit spans, limit.ceil_div(max_spans), tick, waiting)
-    lulls.note(tick, waiting, had_event: not actions.is_empty())
-    is_up_to_date = network.up_to_date() == network.routers.size
-    up_to_date_since = if is_up_to_date { up_to_date_since else tick } else { none }
-    if peek_at is some(wanted) and tick == wanted {
-      peek = Peek { tick, verdict: judge(script, network, lulls), waiting }
-    }
+  span_ticks = limit.ceil_div(max_spans)
+  var progress = Progress(script, scheme), peek: Peek? = none
+  if peek_at is some(tick) {
+    progress.play_until(tick, script, span_ticks)
+    peek = Peek { tick, verdict: judge(script, progress), waiting: progress.network.waiting() }
   }
 
-  verdict = judge(script, network, lulls)
+  progress.play_until(limit, script, span_ticks)
+  verdict = judge(script, progress)
+  Progress { network, spans, up_to_date_since, .. } = take progress
   Trial { network, spans, verdict, up_to_date_since, peek }
 }
 
-// The events from this index on are those that come at this tick or later.
-spec fn is_first_from(events: [Event], index: Size, tick: Int) -> Bool {
-  index <= events.size and every i, event in events { (i >= index) == (event.tick >= tick) }
-}
-
-// Returns a tick's actions, and moves `next_event` past them.
-fn take_actions(script: Script, edit next_event: Size, tick: Tick) -> List<Action> {
-  proved require is_first_from(script.events, next_event, tick)
-  claim result == actions_at(script.events, tick)
-  claim is_first_from(script.events, next_event, tick + 1)
-  claim script.events[..next_event]
-    == script.events[..old next_event] + result.map(action => Event { tick, action })
-
-  var actions = List<Action>()
-  while script.events.get(next_event) is some(event) and event.tick == tick {
-    actions.push(event.action)
-    next_event += 1
-  }
-
-  actions
-}
-
-// A lull is a tick that left every queue empty.
-type Lulls {
-  first: Tick? = none,  // from the latest event on
-  last: Tick = 0,
-}
-
-fn Lulls.note(edit self, tick: Tick, waiting: Int, had_event: Bool) {
-  if had_event { @first = none }
-  if waiting == 0 {
-    @first = @first else tick
-    @last = tick
-  }
-}
-
-fn judge(script: Script, network: Network, lulls: Lulls) -> Verdict {
+fn judge(script: Script, progress: Progress) -> Verdict {
+  Progress { network, lulls, .. } = progress
   if lulls.first is some(tick) {
     // A run may happen to end during a refresh. It's only a backlog if that outlasts the next one.
     has_backlog = network.now - lulls.last > network.rules.refresh_interval()
@@ -194,13 +130,4 @@ fn judge(script: Script, network: Network, lulls: Lulls) -> Verdict {
   // No storm is endless while an event that might cure it is still to come.
   if network.now < script.last_tick() { return :undecided }
   if storm.find(network) is some(found) { :endless(found) } else { :undecided }
-}
-
-fn add_to_chart(edit spans: List<Span>, span_ticks: Int, tick: Tick, waiting: Int) {
-  if edit spans.last() is some(span) and tick < span.first + span_ticks {
-    span.last = tick
-    span.peak = max(span.peak, waiting)
-  } else {
-    spans.push(Span { first: tick, last: tick, peak: waiting })
-  }
 }
