@@ -2,14 +2,14 @@
 import cli
 import io
 import system
-import ./commas
 import ./exhibits
 import ./lines { Splitter }
 import ./numbering { Scheme }
+import ./numerals
 import ./report
 import ./script { Draft, Script, ScriptError }
 import ./timeline
-import ./trial { Limit, LimitTooEarly, PeekTooLate }
+import ./trial { LimitTooEarly, PeekTooLate, RunTick }
 
 // The Update That Never Died: floods a network under three ways of numbering updates.
 type Command =
@@ -19,14 +19,28 @@ type Command =
   | run(file: cli.FileOrDash, Options)  // run a script of your own, or standard input for -
 
 data Options {
-  ticks: Ticks?,     // the time limit, 1 to 10,000. By default, at least 200 after the last event
-  also: List<Text>,  // add a line to the script, such as "at 50 reboot all"
-  watch: Scheme?,    // show every number that every router takes under this scheme
-  peek: Ticks?,      // also show each verdict and what's waiting at tick N, 1 to the time limit
+  ticks: TickOption?,  // the time limit, 1 to 10,000. By default, at least 200 after the last event
+  also: List<Text>,    // add a line to the script, such as "at 50 reboot all"
+  watch: Scheme?,      // show every number that every router takes under this scheme
+  peek: TickOption?,   // also show each verdict and what's waiting at tick N, 1 to the time limit
 }
 
-// The value of --ticks or --peek, which may have commas.
-type Ticks = Text where parse_ticks(it) is not none, "must be 1 to 10,000"
+// The value of --ticks or --peek. A `where` refuses it, since cli would leave the colon out of
+// "--ticks: must be" if `read` did.
+type TickOption = TypedTick where it.tick is not none, "must be 1 to 10,000"
+
+// What a visitor typed for a tick. It's read like a number in a script, so it may have commas.
+type TypedTick { tick: RunTick? }
+
+TypedTick is FromText {
+  fn read(text: Str) -> TypedTick? {
+    TypedTick { tick: numerals.parse_between(text, 1, trial.max_ticks) }
+  }
+}
+
+TypedTick is Shown {
+  fn text(self) -> Text { @tick.map(tick => "{tick}") else "no tick" }
+}
 
 type NoExhibit { name: Text }
 
@@ -38,10 +52,6 @@ Options is cli.Cli {
   watch as "-w --watch SCHEME",
   peek as "--peek N"
 }
-
-fn parse_ticks(text: Str) -> Limit? { Limit.of(try commas.strip(text).to_int()) }
-
-fn number_in(option: Ticks?) -> Limit? { parse_ticks(try option) }
 
 fn answer(command: Command) -> Text {
   match command {
@@ -80,8 +90,8 @@ fn read_script(file: cli.FileOrDash, options: Options) -> Script {
 }
 
 fn results(parsed: Script, options: Options) -> Text {
-  limit = number_in(options.ticks) else trial.default_limit(parsed)
-  trials = trial.run_all(parsed, limit, number_in(options.peek))
+  limit = options.ticks?.tick else trial.default_limit(parsed)
+  trials = trial.run_all(parsed, limit, options.peek?.tick)
   comparison = report.compare(parsed, trials) + report.peeks(trials)
   watched =
     trials.first_where(each => each.network.rules.scheme == options.watch) else return comparison

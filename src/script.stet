@@ -1,8 +1,8 @@
 // Reads a visitor's script: the network, and what happens to it when.
-import ./commas
 import ./lines { Line }
 import ./network { Action, Event }
 import ./numbering { Bit, Number }
+import ./numerals { parse_between }
 import ./router { Lifetime, Tick }
 import ./topology { Count, LineId, RouterId, Shape, TooMany, Topology }
 
@@ -186,7 +186,7 @@ fn parse_shape(words: [Str]) -> Shape {
 }
 
 fn parse_size(word: Str) -> Count {
-  size = commas.strip(word).parse_int() catch e {
+  size = numerals.parse(word) catch e {
     if e is :too_large and not word.starts_with("-") { fail Mistake.too_many_routers }
     fail Mistake.bad_size
   }
@@ -196,11 +196,6 @@ fn parse_size(word: Str) -> Count {
 }
 
 fn parse_bit(word: Str) -> Bit { parse_between(word, 0, 5) else fail Mistake.bad_bit }
-
-fn parse_between(word: Str, low: Int, high: Int) -> Int? {
-  number = try commas.strip(word).to_int()
-  if low <= number <= high { number } else { none }
-}
 
 fn is_name(word: Str) -> Bool {
   word != "all" and word.bytes.all(c => c.is_letter() or c.is_digit() or c is '-' | '_')

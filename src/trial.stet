@@ -10,8 +10,11 @@ import ./storm { Storm }
 const max_spans = 10
 pub const max_ticks = 10_000
 
-// How many ticks a run lasts.
-pub type Limit = Int where 1 <= it <= max_ticks
+// A tick that a run can reach.
+pub type RunTick = Int where 1 <= it <= max_ticks
+
+// A run's last tick.
+pub type Limit = RunTick
 
 pub type Verdict =
   | drained(Tick)     // the first tick, from the latest event on, that left every queue empty
@@ -57,7 +60,7 @@ pub spec fn Trial.is_honest(self) -> Bool {
 }
 
 // The run has a peek just if one was asked for, and one at its last tick agrees with its verdict.
-pub spec fn Trial.peeks_at(self, wanted: Limit?) -> Bool {
+pub spec fn Trial.peeks_at(self, wanted: RunTick?) -> Bool {
   peek = @peek else return wanted is none
   wanted is some(tick) and peek.tick == tick and (tick < @network.now or peek.verdict == @verdict)
 }
@@ -81,7 +84,7 @@ pub fn default_limit(script: Script) -> Limit {
   (script.last_tick() + 200).round_up(100)
 }
 
-pub fn run_all(script: Script, limit: Limit, peek_at: Limit? = none) -> List<Trial> {
+pub fn run_all(script: Script, limit: Limit, peek_at: RunTick? = none) -> List<Trial> {
   claim fails
     == ((any event in script.events { event.tick > limit })
       or (peek_at is some(tick) and tick > limit))
@@ -100,7 +103,7 @@ pub fn run_all(script: Script, limit: Limit, peek_at: Limit? = none) -> List<Tri
   Scheme.all.map(scheme => run(script, scheme, limit, peek_at))
 }
 
-fn run(script: Script, scheme: Scheme, limit: Limit, peek_at: Limit?) -> Trial {
+fn run(script: Script, scheme: Scheme, limit: Limit, peek_at: RunTick?) -> Trial {
   proved require every event in script.events { event.tick <= limit }
   proved require if peek_at is some(tick) { tick <= limit }
   claim result.is_run_of(script, scheme, limit) and result.is_honest()

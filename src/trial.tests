@@ -28,7 +28,7 @@ test "a remedy counts wherever it's written, even in the run's last tick" {
 }
 
 // Under circle, in a run of 60 ticks.
-fn peek_of(text: Str, tick: Limit) -> Peek {
+fn peek_of(text: Str, tick: RunTick) -> Peek {
   run_all(script.parse(text), 60, tick)[0].peek else panic("it was asked for")
 }
 

@@ -1,7 +1,7 @@
 // How numbers may be typed, in a script and after --ticks or --peek.
 import server/scenarios { run_command }
 import /src/main { refusal, with_tool }
-import /src/trial { Limit }
+import /src/trial { Limit, RunTick }
 
 test "numbers can be typed as the program writes them" with scenarios {
   input = "network line 3\nlifetime 1,000\nat 1,200 send\n"
@@ -16,7 +16,7 @@ test "numbers can be typed as the program writes them" with scenarios {
   })
 }
 
-test "--ticks and --peek mean the same with their commas" (ticks: Limit, peek: Limit)
+test "--ticks and --peek mean the same with their commas" (ticks: Limit, peek: RunTick)
     with scenarios {
   with_tool(() => {
     expect run_command("run reboot.txt -t {ticks.with_commas()} --peek {peek.with_commas()}")
