@@ -1,7 +1,8 @@
 # Notes
 
 ## Open questions about the spec
-None.
+- Should `play` and `run` agree about a byte-order mark at the start of the first `--also`? Today
+  `run` drops it, and `play` refuses the line.
 
 ## Rules that must always hold
 1. A circle that I'm shown is real. Its updates were in this run, and each beats the one before it,
@@ -65,8 +66,8 @@ None.
 - With no `--ticks`, a run lasts 200 ticks past its last event, rounded up to a hundred.
 - `--also` adds its lines at the script's end, and a later `source` or `lifetime` line wins. Each
   is followed by LF, which makes one CRLF with a CR at its end.
-- A line's length counts the bytes that were typed, UTF-8 or not, apart from one byte-order mark at
-  a script's start.
+- Byte-order marks at a script's start are dropped. A line's length counts the bytes that were
+  typed, UTF-8 or not, apart from the first of those marks.
 - A router's name has only A to Z in either case, digits, `-` and `_`, and isn't `all`.
 - `cut A A` is refused like any other pair of known routers that no line joins. There's no `cut all`.
 - A number with no commas may begin with `+` or with zeros. One with commas begins with 1 to 9, so

@@ -7,11 +7,16 @@ const byte_order_mark = "\u{feff}"
 
 pub type Line = whole(Text) | too_long
 
+// Where text came from decides how a byte that isn't UTF-8 is shown.
+type Origin =
+  | file      // as U+FFFD
+  | argument  // by its value, as in any other message about the command line
+
 pub type Splitter {
+  origin: Origin = :file,
+  drops_marks: Bool = true,  // byte-order marks, from the start of the first line only
   unfinished: List<u8> = [],
-  is_first_line: Bool = true,
   is_after_cr: Bool = false,
-  is_argument: Bool = false,
 }
   // The most that's kept between pieces is a byte-order mark, a full line and part of a character.
   claim @unfinished.size <= 3 + 4000 + 3
@@ -30,7 +35,7 @@ pub fn Splitter.add(edit self, piece: [u8]) -> List<Line> {
     if line_ended_by(byte, bytes) is some(typed) {
       ended.push(@line(typed))
       bytes.clear()
-      @is_first_line = false
+      @drops_marks = false
     } else {
       bytes.push(byte)
     }
@@ -57,22 +62,36 @@ fn line_ended_by(byte: u8, earlier: [u8]) -> [u8]? {
   }
 }
 
-// Only one byte-order mark is left out of the count, or a line of them could go on for ever.
+// `line` drops any number of byte-order marks, but only one is left out of the count, or a line of
+// them could go on for ever.
 fn Splitter.is_too_long(self, typed: [u8]) -> Bool {
-  has_mark = @is_first_line and typed.starts_with(byte_order_mark)
+  has_mark = @drops_marks and typed.starts_with(byte_order_mark)
   typed.size > max_bytes + if has_mark { byte_order_mark.size } else { 0 }
 }
 
 fn Splitter.line(self, typed: [u8]) -> Line {
   if @is_too_long(typed) { return :too_long }
+
+  // An editor may add a mark to a file that already has one. Marks are invisible, so if any were
+  // left, a line that looks right would be refused.
   var bytes = typed
-  while @is_first_line and bytes.strip_prefix(byte_order_mark) is some(rest) { bytes = rest }
-  :whole(if @is_argument { system.decode_file_name(bytes) } else { bytes.utf8_lossy() })
+  while @drops_marks and bytes.strip_prefix(byte_order_mark) is some(rest) { bytes = rest }
+  :whole(match @origin {
+    :file => bytes.utf8_lossy()
+    :argument => system.decode_file_name(bytes)
+  })
 }
 
-// In text from the command line, a byte that isn't UTF-8 is escaped as four. It counts as one.
-pub fn of(text: Str) -> List<Line> {
-  var splitter = Splitter { is_argument: true }
-  ended = splitter.add(system.raw_name_bytes(text))
-  ended + splitter.finish()
+pub fn of_file(contents: [u8]) -> List<Line> { Splitter().split_all(contents) }
+
+// Each argument is followed by LF. In an argument, a byte that isn't UTF-8 is escaped as four. It
+// has to count as one, so that's undone first.
+pub fn of_arguments(arguments: [Text], drops_marks: Bool) -> List<Line> {
+  text = arguments.map(argument => "{argument}\n").join("")
+  Splitter { origin: :argument, drops_marks }.split_all(system.raw_name_bytes(text))
+}
+
+fn Splitter.split_all(take self, bytes: [u8]) -> List<Line> {
+  ended = @add(bytes)
+  ended + @finish()
 }

@@ -2,7 +2,7 @@ fn texts(lines: [Line]) -> List<Text> {
   lines.map(line => if line is :whole(text) { text } else { panic("a short line was too long") })
 }
 
-fn texts_of(text: Str) -> List<Text> { texts(of(text)) }
+fn texts_of(text: Str) -> List<Text> { texts(of_file(text)) }
 
 test texts_of {
   ""                     => []
@@ -13,6 +13,12 @@ test texts_of {
   "a\r\n\nb"             => ["a", "", "b"]
   "\u{feff}"             => []
   "\u{feff}a\n\u{feff}b" => ["a", "\u{feff}b"]
+}
+
+test "arguments are split like a file that has an LF after each" {
+  first = each("", "a", "a\nb\r\nc\rd\r", "a\r\r\nb", "a\n\rb", "a\r\n\nb", "\u{feff}", "\u{feff}a")
+  second = "\u{feff}b"
+  expect of_arguments([first, second], drops_marks: true) == of_file("{first}\n{second}\n")
 }
 
 test "a piece may end anywhere, even inside a CRLF or a character" {

@@ -56,37 +56,32 @@ Options is cli.Cli {
 fn answer(command: Command) -> Text {
   match command {
     :list => exhibits.list()
-    :play(name, options) => {
-      text = exhibit(name) + additions(options)
-      parsed = script.parse(text)
-      "{listing(text)}\n{results(parsed, options)}"
-    }
+    :play(name, options) => play(name, options)
     :show(name) => exhibit(name)
-    :run(file, options) => results(read_script(file, options), options)
+    :run(file, options) => run(file, options)
   }
+}
+
+fn play(name: Str, options: Options) -> Text {
+  var draft = Draft()
+  typed = lines.of_file(exhibit(name)) + lines.of_arguments(options.also, drops_marks: false)
+  shown = listing(draft.add_lines(typed))
+  "{shown}\n{results(draft.finish(), options)}"
+}
+
+// Reads a piece at a time, so that a script that's too long is refused without holding all of it.
+fn run(file: cli.FileOrDash, options: Options) -> Text {
+  var draft = Draft(), splitter = Splitter()
+  for piece in io.reader_or_stdin(file.path()) { _ = draft.add_lines(splitter.add(piece)) }
+  _ = draft.add_lines(splitter.finish() + lines.of_arguments(options.also, drops_marks: true))
+  results(draft.finish(), options)
 }
 
 fn exhibit(name: Str) -> Text { exhibits.find(name) else fail NoExhibit { name } }
 
-fn additions(options: Options) -> Text { options.also.map(line => "{line}\n").join("") }
-
 // Escapes each line as an error message would, so that a comment can't control the terminal.
-fn listing(text: Str) -> Text {
-  var shown = ""
-  for line in lines.of(text) {
-    :whole(typed) = line else panic("a script is only listed once it's accepted")
-    shown.add("{system.unquoted_line(typed)}\n")
-  }
-
-  shown
-}
-
-// Reads a piece at a time, so that a script that's too long is refused without holding all of it.
-fn read_script(file: cli.FileOrDash, options: Options) -> Script {
-  var draft = Draft(), splitter = Splitter()
-  for piece in io.reader_or_stdin(file.path()) { draft.add_lines(splitter.add(piece)) }
-  draft.add_lines(splitter.finish() + lines.of(additions(options)))
-  draft.finish()
+fn listing(accepted: [Str]) -> Text {
+  accepted.map(line => "{system.unquoted_line(line)}\n").join("")
 }
 
 fn results(parsed: Script, options: Options) -> Text {

@@ -49,12 +49,6 @@ pub type ScriptError =
   | long_line(line_number: Int)
   | no_network
 
-pub fn parse(text: Str) -> Script fails ScriptError {
-  var draft = Draft()
-  draft.add_lines(lines.of(text))
-  draft.finish()
-}
-
 // A script that's still being read, so that a line can be refused before the rest has arrived.
 pub type Draft { script: Script, written: List<Event> = [], line_count: Int = 0 }
   claim @written.size <= max_events
@@ -62,7 +56,8 @@ pub type Draft { script: Script, written: List<Event> = [], line_count: Int = 0 
 
 pub fn Draft.new() -> Draft { Draft { script: Script { topology: Topology() } } }
 
-pub fn Draft.add_lines(edit self, added: [Line]) fails ScriptError {
+// Returns the text of each line, if they're all accepted.
+pub fn Draft.add_lines(edit self, added: [Line]) -> List<Str> fails ScriptError {
   // No line or event is dropped to make the script fit.
   claim if added.has(:too_long) { fails }
   claim if succeeds {
@@ -70,6 +65,7 @@ pub fn Draft.add_lines(edit self, added: [Line]) fails ScriptError {
       == old @written.size + added.count(line => line is :whole(text) and is_event(words_of(text)))
   }
 
+  var accepted = List<Str>()
   for line in added {
     @line_count += 1
     :whole(text) = line else fail ScriptError.long_line(@line_count)
@@ -80,7 +76,11 @@ pub fn Draft.add_lines(edit self, added: [Line]) fails ScriptError {
         TooMany(:links) => :too_many_links
       })
     }
+
+    accepted.push(text)
   }
+
+  accepted
 }
 
 pub fn Draft.finish(take self) -> Script fails ScriptError {

@@ -1,3 +1,9 @@
+pub fn parse(text: Str) -> Script fails ScriptError {
+  var draft = Draft()
+  _ = draft.add_lines(lines.of_file(text))
+  draft.finish()
+}
+
 test "a script with every kind of line" {
   script = parse("""
     # A ring with a tail.

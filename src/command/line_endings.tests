@@ -1,6 +1,6 @@
-// Pasted text may end its lines in any of several ways, and each line still counts once.
+// How text is split into lines, whatever endings and byte-order marks it was pasted with.
 import server/scenarios { run_command, write_file }
-import /src/main { with_tool }
+import /src/main { refusal, with_tool }
 
 test "a comment ends at a lone carriage return" with scenarios {
   with_tool(() => {
@@ -63,5 +63,15 @@ test "every line is run and counted once, however it ends" (
       .starts_with("All three schemes face one script: {events} on 2 routers")
     expect run_command("run - -a '{text_of(added)}oops'", input: input).stderr
       .starts_with("floods: line {written.size + added.size + 2} (oops): ")
+  })
+}
+
+test "a byte-order mark may begin the first --also of run, and no other" with scenarios {
+  also = "-a '\u{feff}at 1 send'"
+  mistake = "(\u{feff}at 1 send): a line begins with network, link, source, lifetime or at"
+  with_tool(() => {
+    expect run_command("run - {also}", input: "link a b").stdout.contains(": 1 event on 2 routers")
+    expect run_command("run - -a '' {also}", input: "link a b") == refusal("line 3 {mistake}")
+    expect run_command("play 1980 {also}") == refusal("line 12 {mistake}")
   })
 }
