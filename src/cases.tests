@@ -16,8 +16,8 @@ type Links = List<(Name, Name)> where it.size <= 10
 // Chooses one of a case's routers, however many it has.
 pub type Pick = Int where 0 <= it <= 9
 
-// Chooses one of its lines, and whether to name that line's routers the other way round.
-pub type LinePick = Int where 0 <= it <= 35
+// Chooses one of its links, and whether to name that link's routers the other way round.
+pub type LinkPick = Int where 0 <= it <= 35
 
 // Faults come in clusters, so that they meet each other, and the default lifetime's timers.
 pub table Era   | first_tick: Int {
@@ -33,7 +33,7 @@ pub data When { era: Era, offset: Offset }
 pub fn When.tick(self) -> Int { @era.first_tick + @offset }
 
 // A patch with no pick is for all.
-pub type Remedy = cut(LinePick) | restore(LinePick) | patch(Pick?) | unpatch(Pick?)
+pub type Remedy = cut(LinkPick) | restore(LinkPick) | patch(Pick?) | unpatch(Pick?)
 pub type Fault = send | flip(Pick, Bits) | reboot(Pick) | reboot_all | remedy(Remedy)
 
 pub data Case {
@@ -73,7 +73,7 @@ pub fn Case.names(self) -> List<Int> {
   names
 }
 
-// Each line's routers, by their positions in `names`.
+// Each link's routers, by their positions in `names`.
 pub fn Case.links(self) -> List<(Int, Int)> {
   (@shape_links() + @added_links()).map(((a, b)) => (@position_of(a), @position_of(b)))
 }
@@ -81,13 +81,13 @@ pub fn Case.links(self) -> List<(Int, Int)> {
 fn Case.position_of(self, name: Int) -> Int { @names().find(name) else panic("it's in a link") }
 
 pub fn Case.router(self, pick: Pick) -> Int { pick % @names().size }
-pub fn Case.line(self, pick: LinePick) -> Int { pick / 2 % @links().size }
+pub fn Case.link(self, pick: LinkPick) -> Int { pick / 2 % @links().size }
 pub fn Case.source(self) -> Int { @router(@source_line?.0 else 0) }
 pub fn Case.start(self) -> Int { @source_line?.1 else 0 }
 pub fn Case.life(self) -> Int { @lifetime_line else 160 }
 pub fn Case.last_fault(self) -> Int { @events().map(fault => fault.0.tick()).max() else 0 }
 
-// The faults that a script can name. A network with no lines has none to cut or restore.
+// The faults that a script can name. A network with no links has none to cut or restore.
 pub fn Case.events(self) -> List<(When, Fault)> {
   if not @links().is_empty() { return @faults }
   @faults.filter(((_, fault)) => fault is not :remedy(:cut(_) | :restore(_)))
@@ -104,8 +104,8 @@ fn Case.name_or_all(self, pick: Pick?) -> Text {
   if pick is some(one) { "{@name(one)}" } else { "all" }
 }
 
-fn Case.ends(self, pick: LinePick) -> Text {
-  (a, b) = @links()[@line(pick)]
+fn Case.ends(self, pick: LinkPick) -> Text {
+  (a, b) = @links()[@link(pick)]
   if pick % 2 == 0 { "{@name(a)} {@name(b)}" } else { "{@name(b)} {@name(a)}" }
 }
 
@@ -213,13 +213,13 @@ pub fn with_remedies(cases: [Case]) -> List<Case> {
 }
 
 fn draw_remedy(edit rng: random.Rng) -> (Remedy, Remedy) {
-  (line, router) = (rng.below(36), rng.below(10))
+  (link, router) = (rng.below(36), rng.below(10))
   match rng.below(12) {
     0 => (:patch(none), :unpatch(none))
     1 => (:patch(none), :unpatch(router))
     2 => (:patch(router), :unpatch(none))
     3..=5 => (:patch(router), :unpatch(router))
-    else => (:cut(line), :restore(line))
+    else => (:cut(link), :restore(link))
   }
 }
 

@@ -2,15 +2,15 @@
 // tie the events that a network says it has faced to what really became of it.
 part of network
 
-// The action did its work at the router or line that it names, and left the others alone.
+// The action did its work at the router or link that it names, and left the others alone.
 spec fn Network.shows_effect_of(self, action: Action, before: Network) -> Bool {
   match action {
     :send => @has_announced(before) and @changes_only(@source, before)
     :flip(id, bits) => @has_flipped(id, bits, before) and @changes_only(id, before)
     :reboot(id) => @has_restarted(id, before) and @changes_only(id, before)
     :reboot_all => every id in 0..@routers.size { @has_restarted(id, before) }
-    :cut(line) => @changes_only_line(line, before)
-    :restore(line) => @has_restored(line, before)
+    :cut(link) => @changes_only_link(link, before)
+    :restore(link) => @has_restored(link, before)
     :patch(_) | :patch_all | :unpatch(_) | :unpatch_all =>
       @has_copies_of(before) and @channels == before.channels
   }

@@ -11,7 +11,7 @@
 // loop, for the same reason. And a surplus above zero needs an unread update. So once there is one,
 // the loop is locked: it's never quiet again, whoever reads what in whichever order.
 //
-// None of that holds of a loop through a cut line or a patched router, so such a loop is never
+// None of that holds of a loop through a cut link or a patched router, so such a loop is never
 // locked.
 part of network
 
@@ -117,25 +117,25 @@ pub fn Network.carries(self, lock: Lock, update: Update) -> Bool {
   })
 }
 
-// The locked lines, or if there are none, a longer loop that's locked.
+// The locked links, or if there are none, a longer loop that's locked.
 pub fn Network.locks(self) -> List<Lock> {
   claim every lock in result { @has_lock(lock) }
 
   var locks = List<Lock>()
-  for line in 0..@channels.size / 2 {
-    if @lock_on(channels_of(line)) is some(lock) { locks.push(lock) }
+  for link in 0..@channels.size / 2 {
+    if @lock_on(channels_of(link)) is some(lock) { locks.push(lock) }
   }
 
   if locks.is_empty() and @lock_on(@loop_with_surplus()) is some(lock) { locks.push(lock) }
   locks
 }
 
-// Three numbers can chase each other round a ring for ever, and never crowd onto one line. This
+// Three numbers can chase each other round a ring for ever, and never crowd onto one link. This
 // proposes such a loop's channels, or else none at all, and `lock_on` decides.
 fn Network.loop_with_surplus(self) -> List<Size> {
   var steady = List<Size>(), edges = List<(Int, Int)>(), costs = List<i32>()
   for index, channel in @channels {
-    // The search is quadratic on a long line, so it keeps to the routers that a flood has reached.
+    // The search is quadratic on a long path, so it keeps to the routers that a flood has reached.
     if @routers[channel.from].sent.size == 1 { continue }
     steps = @measure_channel(index) else continue
     steady.push(index)
@@ -143,8 +143,8 @@ fn Network.loop_with_surplus(self) -> List<Size> {
     costs.push(i32(-min(steps, i32.max_value())))
   }
 
-  lines = graph.Network.from_edges(@routers.size, edges) else panic("channels join real routers")
-  _ = lines.bellman_ford(List.filled_by(@routers.size, id => id), costs) catch cycle {
+  flooded = graph.Network.from_edges(@routers.size, edges) else panic("channels join real routers")
+  _ = flooded.bellman_ford(List.filled_by(@routers.size, id => id), costs) catch cycle {
     return cycle.edges.map(edge => steady[edge])
   }
 

@@ -17,7 +17,7 @@ pub fn Message.origin(self) -> Text {
     else panic("it got its number somewhere")
 }
 
-pub data Letter { message: Message, from: Int, to: Int, line: Int, sent: Int }
+pub data Letter { message: Message, from: Int, to: Int, link: Int, sent: Int }
 
 pub type Way = read | issued | damaged
 pub data Taking { router: Int, tick: Int, message: Message, way: Way }
@@ -27,7 +27,7 @@ pub data Model {
   case: Case,
   events: List<(When, Fault)>,
   links: List<(Int, Int)>,
-  cut_lines: Set<Int> = Set(),
+  cut_links: Set<Int> = Set(),
   patched: Set<Int> = Set(),
   source: Int,
   copies: List<Message?>,
@@ -43,8 +43,8 @@ pub data Model {
 
 // Whether each of these two can take updates from the other.
 pub fn Model.can_trade(self, a: Int, b: Int) -> Bool {
-  line = @links.find((a, b)) else @links.find((b, a)) else return false
-  not @cut_lines.has(line) and not @patched.has(a) and not @patched.has(b)
+  link = @links.find((a, b)) else @links.find((b, a)) else return false
+  not @cut_links.has(link) and not @patched.has(a) and not @patched.has(b)
 }
 
 fn Model.is_newer(self, a: Message, b: Message) -> Bool {
@@ -68,9 +68,9 @@ fn Model.hold(edit self, name: Int, take message: Message, way: Way) {
   @copies[name] = message
   @taken_at[name] = @now
   @history.push(Taking { router: name, tick: @now, message, way })
-  for line, (a, b) in @links {
-    if (name == a or name == b) and not @cut_lines.has(line) {
-      @letters.push(Letter { message, from: name, to: a + b - name, line, sent: @now })
+  for link, (a, b) in @links {
+    if (name == a or name == b) and not @cut_links.has(link) {
+      @letters.push(Letter { message, from: name, to: a + b - name, link, sent: @now })
     }
   }
 }
@@ -96,8 +96,8 @@ fn Model.suffer(edit self, fault: Fault) {
     :flip(pick, bits) => @flip(@case.router(pick), bits.map(bit => 2.pow(bit)))
     :reboot(pick) => @reboot(@case.router(pick))
     :reboot_all => for name in 0..@copies.size { @reboot(name) }
-    :remedy(:cut(pick)) => @cut(@case.line(pick))
-    :remedy(:restore(pick)) => @restore(@case.line(pick))
+    :remedy(:cut(pick)) => @cut(@case.link(pick))
+    :remedy(:restore(pick)) => @restore(@case.link(pick))
     :remedy(:patch(some(pick))) => @patched.add(@case.router(pick))
     :remedy(:patch(none)) => for name in 0..@copies.size { @patched.add(name) }
     :remedy(:unpatch(some(pick))) => @patched.retain(name => name != @case.router(pick))
@@ -105,22 +105,22 @@ fn Model.suffer(edit self, fault: Fault) {
   }
 }
 
-fn Model.cut(edit self, line: Int) {
-  @cut_lines.add(line)
-  @letters.retain(letter => letter.line != line)
+fn Model.cut(edit self, link: Int) {
+  @cut_links.add(link)
+  @letters.retain(letter => letter.link != link)
 }
 
-fn Model.restore(edit self, line: Int) {
-  if not @cut_lines.has(line) { return }
-  @cut_lines.retain(each => each != line)
-  (a, b) = @links[line]
-  @repeat(a, b, line)
-  @repeat(b, a, line)
+fn Model.restore(edit self, link: Int) {
+  if not @cut_links.has(link) { return }
+  @cut_links.retain(each => each != link)
+  (a, b) = @links[link]
+  @repeat(a, b, link)
+  @repeat(b, a, link)
 }
 
-fn Model.repeat(edit self, from: Int, to: Int, line: Int) {
-  if @copies[from] is some(message) and not @cut_lines.has(line) {
-    @letters.push(Letter { message, from, to, line, sent: @taken_at[from] })
+fn Model.repeat(edit self, from: Int, to: Int, link: Int) {
+  if @copies[from] is some(message) and not @cut_links.has(link) {
+    @letters.push(Letter { message, from, to, link, sent: @taken_at[from] })
   }
 }
 
@@ -140,15 +140,15 @@ fn Model.flip(edit self, name: Int, worths: [Int]) {
 fn Model.reboot(edit self, name: Int) {
   @copies[name] = none
   @letters.retain(letter => letter.from != name and letter.to != name)
-  for line, (a, b) in copy @links {
-    if name == a or name == b { @repeat(a + b - name, name, line) }
+  for link, (a, b) in copy @links {
+    if name == a or name == b { @repeat(a + b - name, name, link) }
   }
 
   if name == @source { @suffer(:send) }
 }
 
 fn Model.read_one(edit self, name: Int) {
-  at = @letters.find_min_by(letter => (letter.to != name, letter.sent, letter.line)) else return
+  at = @letters.find_min_by(letter => (letter.to != name, letter.sent, letter.link)) else return
   if @letters[at].to != name or @letters[at].sent == @now { return }
   message = @letters.remove(at).message
   if @patched.has(name) or @is_dead(message) { return }
@@ -353,18 +353,18 @@ test "given time, a run on a circle either drains or is proven endless" (
   expect not late_verdicts(calm.with_storm(when, pick)).has(:undecided)
 }
 
-test "given time, each run on a circle in the spread is decided, even if no single line is locked" {
+test "given time, each run on a circle in the spread is decided, even if no single link is locked" {
   verdicts = samples().flat_map(case => late_verdicts(case))
   expect not verdicts.has(:undecided)
   expect verdicts.count(each => each is :endless(storm) and storm.lock.routers.size > 2) >= 5
 }
 
-test "storms on one line and storms round a ring each outlive a cut, and a patch" {
+test "storms on one link and storms round a ring each outlive a cut, and a patch" {
   var survivors = Set<(Text, Bool)>()
   for case in samples() {
     :endless(storm) = late_verdicts(case)[0] else continue
     (model, is_ring) = (run_all(case)[0], storm.lock.routers.size > 2)
-    if not model.cut_lines.is_empty() { survivors.add(("cut", is_ring)) }
+    if not model.cut_links.is_empty() { survivors.add(("cut", is_ring)) }
     if not model.patched.is_empty() { survivors.add(("patch", is_ring)) }
   }
 

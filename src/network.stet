@@ -5,15 +5,15 @@ part faults, lock, record, remedies, proofs/lock
 import graph
 import ./numbering { Bit, Number, Scheme }
 import ./router { Role, Rules, Tick, Update }
-import ./topology { LineId, RouterId, Topology }
+import ./topology { LinkId, RouterId, Topology }
 
 pub type Action =
   | send                       // the source has news
   | flip(RouterId, List<Bit>)  // a router's copy is damaged, and it floods the result
   | reboot(RouterId)
   | reboot_all
-  | cut(LineId)
-  | restore(LineId)
+  | cut(LinkId)
+  | restore(LinkId)
   | patch(RouterId)
   | patch_all
   | unpatch(RouterId)
@@ -35,8 +35,8 @@ pub type Router {
   inputs: List<Size> = [],   // the channels that lead here
 }
 
-// One direction of a line. Every neighbor is sent the same updates, so a queue needs no copies of
-// them: it's the sender's `sent`, from `next` on. A line that's cut has no queues, and so no
+// One direction of a link. Every neighbor is sent the same updates, so a queue needs no copies of
+// them: it's the sender's `sent`, from `next` on. A link that's cut has no queues, and so no
 // `next`.
 // Each tick goes through all of these twice, so they're small too.
 data Channel { from: u16, to: u16, next: u32? }
@@ -54,7 +54,7 @@ pub type Network {
   pub readonly routers: List<Router>,
   pub readonly now: Tick = 0,
   pub readonly missed_flips: List<(Tick, RouterId)> = [],  // where there was no copy to damage
-  channels: List<Channel>,  // a line's two directions are side by side
+  channels: List<Channel>,  // a link's two directions are side by side
   source: RouterId,
   news: Size = 0,
   pub readonly faced: ProofOnly<List<Event>> = proof_only([]),  // all that `apply` has done to it
@@ -79,7 +79,7 @@ fn opposite(channel: Size) -> Size {
   if channel % 2 == 0 { channel + 1 } else { channel - 1 }
 }
 
-fn channels_of(line: LineId) -> [Size; 2] { [2 * line, 2 * line + 1] }
+fn channels_of(link: LinkId) -> [Size; 2] { [2 * link, 2 * link + 1] }
 
 // A quiet network, in which every router holds the source's update with this number.
 pub fn Network.new(rules: Rules, topology: Topology, source: RouterId, number: Number) -> Network {
@@ -139,8 +139,8 @@ fn Network.apply(edit self, action: Action) {
 
       @reboot(id)
     }
-    :cut(line) => for channel in channels_of(line) { @channels[channel].next = none }
-    :restore(line) => for channel in channels_of(line) {
+    :cut(link) => for channel in channels_of(link) { @channels[channel].next = none }
+    :restore(link) => for channel in channels_of(link) {
       if @channels[channel].is_cut() { @channels[channel].bring_up(@routers) }
     }
     :patch(id) => @routers[id].is_patched = true
@@ -179,7 +179,7 @@ fn Network.damage(edit self, id: RouterId, bits: [Bit]) {
   @routers[id].flood(Sent { update, tick: @now, cause: :damaged })
 }
 
-// The router loses its copy, and all that's waiting on its lines in either direction. As the lines
+// The router loses its copy, and all that's waiting on its links in either direction. As the links
 // come back up, each neighbor repeats the copy that it holds. Those that are cut stay down.
 fn Network.reboot(edit self, id: RouterId) {
   proved require @faced.last() is some(event) and event.tick == @now and reboots(event.action, id)
@@ -209,7 +209,7 @@ fn Network.run_timers(edit self) {
   if @rules.is_issue_due(@routers[@source].held(), @now) { @issue() }
 }
 
-// The channel whose next update was sent first, or on a tie, the one whose line was listed first.
+// The channel whose next update was sent first, or on a tie, the one whose link was listed first.
 // What's sent in one tick can't be read before the next.
 fn Network.oldest_input(self, id: RouterId) -> Size? {
   var oldest: Size? = none, sent_at = @now
@@ -236,7 +236,7 @@ fn Network.deliver(edit self, input: Size) {
     if is_left_patched(@faced, id) { identical(@routers[id], each) }
   }
 
-  Channel { from, to, next: some(next) } = @channels[input] else panic("a cut line has no queue")
+  Channel { from, to, next: some(next) } = @channels[input] else panic("a cut link has no queue")
   arrival = @routers[from].sent[next].update
   @channels[input].next = next + 1
 
@@ -274,9 +274,9 @@ pub fn Network.busy_routers(self) -> Int {
   @routers.count(each => each.inputs.any(input => @queue_size(@channels[input]) > 0))
 }
 
-pub fn Network.cut_lines(self) -> Int { @channels.count(channel => channel.is_cut()) / 2 }
+pub fn Network.cut_links(self) -> Int { @channels.count(channel => channel.is_cut()) / 2 }
 pub fn Network.patched_routers(self) -> Int { @routers.count(each => each.is_patched) }
-pub fn Network.has_cut_or_patch(self) -> Bool { @cut_lines() > 0 or @patched_routers() > 0 }
+pub fn Network.has_cut_or_patch(self) -> Bool { @cut_links() > 0 or @patched_routers() > 0 }
 
 // How many routers hold the source's latest news.
 pub fn Network.up_to_date(self) -> Int {

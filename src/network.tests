@@ -16,7 +16,7 @@ fn faults_of_1980(id: RouterId) -> List<Action> {
   [:flip(id, [2]), :flip(id, [5]), :flip(id, [5]), :flip(id, [2])]
 }
 
-test "news moves one line in each tick" {
+test "news moves one link in each tick" {
   var network = network_of(each(Scheme.all), :line(3), 7)
   network.tick([:send])
   expect network.numbers() == [8, 7, 7] and network.waiting() == 1
@@ -72,7 +72,7 @@ test "a number that's damaged to the top is flushed, and counting starts again" 
   expect network.numbers() == [0, 0, 0] and network.up_to_date() == 3
 }
 
-test "three copies lock a line, if they lie on a circle" {
+test "three copies lock a link, if they lie on a circle" {
   scheme = each(Scheme.all)
   var network = network_of(scheme, :line(2), 44)
   network.tick([:flip(0, [2, 5]), :flip(0, [5]), :flip(0, [2])])
@@ -121,14 +121,14 @@ test "a cut loses what's waiting both ways, and not even a reboot queues more" {
   expect network.routers[1].held() is none and network.waiting() == 0
 }
 
-test "a restored line repeats just the copies that are held, and they can be read at once" {
+test "a restored link repeats just the copies that are held, and they can be read at once" {
   var network = network_of(each(Scheme.all), :line(2), 7)
   network.tick([:cut(0), :send, :send, :send, :reboot(1)])
   network.tick([:restore(0)])
   expect network.numbers() == [10, 10] and network.waiting() == 1
 }
 
-test "restoring a line that works does nothing" {
+test "restoring a link that works does nothing" {
   var network = network_of(each(Scheme.all), :line(2), 7)
   network.tick([:send, :send, :send, :restore(0)])
   expect network.waiting() == 3

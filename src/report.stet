@@ -20,9 +20,9 @@ pub fn compare(script: Script, trials: [Trial]) -> Text {
   topology = script.topology
   ticks = trials[0].network.now.with_noun("tick", "ticks")
   routers = topology.names.size.with_noun("router", "routers")
-  lines = topology.links.size.with_noun("line", "lines")
+  links = topology.links.size.with_noun("line", "lines")
   events = script.events.size.with_noun("event", "events")
-  heading = "All three schemes face one script: {events} on {routers} and {lines}, for {ticks}.\n"
+  heading = "All three schemes face one script: {events} on {routers} and {links}, for {ticks}.\n"
   remedies = remedies_line(trials[0].network)
   ([heading + remedies, chart(trials)] + trials.map(each => outcome(script, each))).join("\n")
 }
@@ -66,9 +66,9 @@ table word_for(verdict: Verdict) -> Str {
 
 fn remedies_line(network: Network) -> Text {
   if not network.has_cut_or_patch() { return "" }
-  lines = network.cut_lines().with_noun("line", "lines")
+  links = network.cut_links().with_noun("line", "lines")
   routers = network.patched_routers().with_noun("router", "routers")
-  "It ends with {lines} cut and {routers} patched.\n"
+  "It ends with {links} cut and {routers} patched.\n"
 }
 
 // A column of bars for each scheme, all on one scale.

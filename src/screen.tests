@@ -47,16 +47,16 @@ fn expect_timeline(lines: [Str], run: Model) {
 fn heading(run: Model) -> Text {
   events = run.events.size.with_noun("event", "events")
   routers = run.copies.size.with_noun("router", "routers")
-  lines = run.links.size.with_noun("line", "lines")
+  links = run.links.size.with_noun("line", "lines")
   ticks = run.now.with_noun("tick", "ticks")
-  "All three schemes face one script: {events} on {routers} and {lines}, for {ticks}."
+  "All three schemes face one script: {events} on {routers} and {links}, for {ticks}."
 }
 
 fn remedies(run: Model) -> Text {
-  if run.cut_lines.is_empty() and run.patched.is_empty() { return "" }
-  lines = run.cut_lines.size.with_noun("line", "lines")
+  if run.cut_links.is_empty() and run.patched.is_empty() { return "" }
+  links = run.cut_links.size.with_noun("line", "lines")
   routers = run.patched.size.with_noun("router", "routers")
-  "\nIt ends with {lines} cut and {routers} patched."
+  "\nIt ends with {links} cut and {routers} patched."
 }
 
 fn eighths_in(bar: Str) -> Int {

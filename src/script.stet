@@ -4,7 +4,7 @@ import ./network { Action, Event }
 import ./numbering { Bit, Number }
 import ./numerals { parse_between }
 import ./router { Lifetime, Tick }
-import ./topology { Count, LineId, RouterId, Shape, TooMany, Topology }
+import ./topology { Count, LinkId, RouterId, Shape, TooMany, Topology }
 
 const max_events = 1000
 const max_event_tick = 9800
@@ -41,7 +41,7 @@ pub table Mistake  | advice: Str {
   bad_event        | "after at TICK comes send, flip ROUTER BIT..., reboot ROUTER, reboot all, cut ROUTER ROUTER, restore ROUTER ROUTER, patch ROUTER, patch all, unpatch ROUTER or unpatch all"
   bad_bit          | "the bits are numbered from 0 to 5, and are worth 1, 2, 4, 8, 16 and 32"
   unknown_router   | "no network or link line above this one has that router"
-  unknown_line     | "no network or link line above this one joins those routers"
+  unknown_link     | "no network or link line above this one joins those routers"
 }
 
 pub type ScriptError =
@@ -155,8 +155,8 @@ fn Script.parse_action(self, words: [Str]) -> Action {
     ["reboot", "all"] => :reboot_all
     ["reboot", name] => :reboot(@find_router(name))
     ["flip", name, _, ..] => :flip(@find_router(name), words[2..].map(word => parse_bit(word)))
-    ["cut", a, b] => :cut(@find_line(a, b))
-    ["restore", a, b] => :restore(@find_line(a, b))
+    ["cut", a, b] => :cut(@find_link(a, b))
+    ["restore", a, b] => :restore(@find_link(a, b))
     ["patch", "all"] => :patch_all
     ["patch", name] => :patch(@find_router(name))
     ["unpatch", "all"] => :unpatch_all
@@ -169,8 +169,8 @@ fn Script.find_router(self, name: Str) -> RouterId {
   @topology.find(name) else fail Mistake.unknown_router
 }
 
-fn Script.find_line(self, a: Str, b: Str) -> LineId {
-  @topology.find_line(@find_router(a), @find_router(b)) else fail Mistake.unknown_line
+fn Script.find_link(self, a: Str, b: Str) -> LinkId {
+  @topology.find_link(@find_router(a), @find_router(b)) else fail Mistake.unknown_link
 }
 
 fn parse_shape(words: [Str]) -> Shape {

@@ -28,7 +28,7 @@ test "a script with every kind of line" {
   expect script.last_tick() == 9
 }
 
-test "a line's routers may be named in either order" {
+test "a link's routers may be named in either order" {
   script = parse("network ring 3\nlink x 1\nat 1 cut 1 x\nat 1 cut x 1\nat 1 restore 3 2")
   expect script.events.map(event => event.action) == [:cut(3), :cut(3), :restore(1)]
 }
@@ -75,8 +75,8 @@ test mistake_in {
   "link a b\nat 1 restore a b a"     => :bad_event
   "link a b\nat 1 cut a c"           => :unknown_router
   "link a b\nat 1 restore c a"       => :unknown_router
-  "link a b\nat 1 cut a a"           => :unknown_line
-  "network line 3\nat 1 restore 1 3" => :unknown_line
+  "link a b\nat 1 cut a a"           => :unknown_link
+  "network line 3\nat 1 restore 1 3" => :unknown_link
   "link a b\nat 1 patch"             => :bad_event
   "link a b\nat 1 unpatch a b"       => :bad_event
   "link a b\nat 1 patch c"           => :unknown_router

@@ -1,4 +1,5 @@
-// Which routers there are, and which pairs of them have a line between them.
+// Which routers there are, and which pairs of them have a link between them. Visitors read
+// "line" for a link, but in the code a line is a line of text, or the shape of that name.
 
 pub const max_routers = 1000
 const max_links = 5000
@@ -10,16 +11,16 @@ pub type Name = Text where it.size <= max_name_size
 // A router's position in its topology's names.
 pub type RouterId = Size
 
-// A line's position in its topology's links.
-pub type LineId = Size
+// A link's position in its topology's links.
+pub type LinkId = Size
 
 pub data Link { a: RouterId, b: RouterId }
 
 pub type Topology {
   pub readonly names: List<Name> = [],
   pub readonly links: List<Link> = [],
-  ids: Map<Text, RouterId> = Map(),
-  lines: Map<(RouterId, RouterId), LineId> = Map(),  // with the lower id first
+  router_ids: Map<Text, RouterId> = Map(),
+  link_ids: Map<(RouterId, RouterId), LinkId> = Map(),  // with the lower id first
 }
   claim @names.size <= 1000 and @links.size <= 5000
 
@@ -78,9 +79,11 @@ fn Topology.add_numbered(edit self, count: Count, earlier_neighbors: fn(Int) -> 
   }
 }
 
-pub fn Topology.find(self, name: Str) -> RouterId? { @ids.get(name) }
+pub fn Topology.find(self, name: Str) -> RouterId? { @router_ids.get(name) }
 
-pub fn Topology.find_line(self, a: RouterId, b: RouterId) -> LineId? { @lines.get(pair_of(a, b)) }
+pub fn Topology.find_link(self, a: RouterId, b: RouterId) -> LinkId? {
+  @link_ids.get(pair_of(a, b))
+}
 
 fn pair_of(a: RouterId, b: RouterId) -> (RouterId, RouterId) { (min(a, b), max(a, b)) }
 
@@ -88,20 +91,20 @@ fn Topology.add(edit self, name: Str) -> RouterId {
   if @find(name) is some(id) { return id }
   if @names.size == max_routers { fail TooMany.routers }
   id = @names.size
-  @ids[name] = id
+  @router_ids[name] = id
   @names.push(name)
   id
 }
 
-// Adds a line, and any router that's new. Returns false, and changes nothing, if the two are the
+// Adds a link, and any router that's new. Returns false, and changes nothing, if the two are the
 // same router or are linked already.
 pub fn Topology.link(edit self, one: Str, other: Str) -> Bool {
   if one == other { return false }
   a = @add(one)
   b = @add(other)
-  if @find_line(a, b) is not none { return false }
+  if @find_link(a, b) is not none { return false }
   if @links.size == max_links { fail TooMany.links }
-  @lines[pair_of(a, b)] = @links.size
+  @link_ids[pair_of(a, b)] = @links.size
   @links.push(Link { a, b })
   true
 }

@@ -82,16 +82,16 @@ proof fn delivery_shifts_share(before: Network, after: Network, input: Int, chan
     >= moved(before, after, before.channels[channel].from)
       - moved(before, after, before.channels[channel].to)
 
-  spec line = before.channels[channel]
-  spec next = line.next else 0  // A steady channel isn't cut.
-  spec sent = before.routers[line.from].sent
-  spec sent_after = after.routers[line.from].sent
+  spec queue = before.channels[channel]
+  spec next = queue.next else 0  // A steady channel isn't cut.
+  spec sent = before.routers[queue.from].sent
+  spec sent_after = after.routers[queue.from].sent
   if channel == input {
     // The update that was read takes its steps out of the queue.
     first_unread_step(sent, next)
   } else if sent_after.size > sent.size {
     // The sender moved, and sent those same steps on.
-    sending_adds_steps(sent, next, before.routers[line.to].sent, sent_after[sent.size])
+    sending_adds_steps(sent, next, before.routers[queue.to].sent, sent_after[sent.size])
   }
 }
 
