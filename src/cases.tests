@@ -10,7 +10,7 @@ type BitNumber = Int where 0 <= it <= 5
 type Bits = List<BitNumber> where 1 <= it.size <= 3
 type Offset = Int where 1 <= it <= 12
 type SpareTicks = Int where 0 <= it <= 100
-type Faults = List<(When, Fault)> where it.size <= 18
+type Events = List<(When, Action)> where it.size <= 18
 type Links = List<(Name, Name)> where it.size <= 10
 
 // Chooses one of a case's routers, however many it has.
@@ -19,7 +19,7 @@ pub type Pick = Int where 0 <= it <= 9
 // Chooses one of its links, and whether to name that link's routers the other way round.
 pub type LinkPick = Int where 0 <= it <= 35
 
-// Faults come in clusters, so that they meet each other, and the default lifetime's timers.
+// Events come in clusters, so that they meet each other, and the default lifetime's timers.
 pub table Era   | first_tick: Int {
   opening       | 0
   soon_after    | 12
@@ -34,7 +34,7 @@ pub fn When.tick(self) -> Int { @era.first_tick + @offset }
 
 // A patch with no pick is for all.
 pub type Remedy = cut(LinkPick) | restore(LinkPick) | patch(Pick?) | unpatch(Pick?)
-pub type Fault = send | flip(Pick, Bits) | reboot(Pick) | reboot_all | remedy(Remedy)
+pub type Action = send | flip(Pick, Bits) | reboot(Pick) | reboot_all | remedy(Remedy)
 
 pub data Case {
   is_ring: Bool,  // or else a line
@@ -42,8 +42,8 @@ pub data Case {
   extra_links: Links,  // which may add routers, and needn't connect them to the rest
   source_line: (Pick, Start)?,
   lifetime_line: Life?,
-  faults: Faults,            // in no order
-  spare_ticks: SpareTicks?,  // after the last fault, if the limit isn't the default
+  drawn_events: Events,      // in no order
+  spare_ticks: SpareTicks?,  // after the last event, if the limit isn't the default
 }
 
 fn Case.added_links(self) -> List<(Int, Int)> {
@@ -85,17 +85,17 @@ pub fn Case.link(self, pick: LinkPick) -> Int { pick / 2 % @links().size }
 pub fn Case.source(self) -> Int { @router(@source_line?.0 else 0) }
 pub fn Case.start(self) -> Int { @source_line?.1 else 0 }
 pub fn Case.life(self) -> Int { @lifetime_line else 160 }
-pub fn Case.last_fault(self) -> Int { @events().map(fault => fault.0.tick()).max() else 0 }
+pub fn Case.last_event_tick(self) -> Int { @events().map(event => event.0.tick()).max() else 0 }
 
-// The faults that a script can name. A network with no links has none to cut or restore.
-pub fn Case.events(self) -> List<(When, Fault)> {
-  if not @links().is_empty() { return @faults }
-  @faults.filter(((_, fault)) => fault is not :remedy(:cut(_) | :restore(_)))
+// The events that a script can name. A network with no links has none to cut or restore.
+pub fn Case.events(self) -> List<(When, Action)> {
+  if not @links().is_empty() { return @drawn_events }
+  @drawn_events.filter(((_, action)) => action is not :remedy(:cut(_) | :restore(_)))
 }
 
 pub fn Case.limit(self) -> Int {
-  spare = @spare_ticks else return (@last_fault() + 299) / 100 * 100
-  max(@last_fault() + spare, 1)
+  spare = @spare_ticks else return (@last_event_tick() + 299) / 100 * 100
+  max(@last_event_tick() + spare, 1)
 }
 
 fn Case.name(self, pick: Pick) -> Int { @names()[@router(pick)] }
@@ -114,8 +114,8 @@ pub fn Case.text(self) -> Text {
   for (a, b) in @added_links() { lines.push("link {a} {b}") }
   if @source_line is some((pick, start)) { lines.push("source {@name(pick)} {start}") }
   if @lifetime_line is some(life) { lines.push("lifetime {life}") }
-  for (when, fault) in @events() {
-    words: Text = match fault {
+  for (when, action) in @events() {
+    words: Text = match action {
       :send => "send"
       :flip(pick, bits) => "flip {@name(pick)} {bits.map(bit => "{bit}").join(" ")}"
       :reboot(pick) => "reboot {@name(pick)}"
@@ -135,9 +135,9 @@ pub fn Case.text(self) -> Text {
 // Few cases have a storm by chance, so this adds the makings of one. Flipping the bits worth 16,
 // 32, 16 and 32 visits three more points that are spread round the circle.
 pub fn Case.with_storm(self, when: When, pick: Pick) -> Case {
-  var faults = copy @faults.first_items(8)
-  for bit in [4, 5, 4, 5] { faults.push((when, :flip(pick, [bit]))) }
-  Case { ..self, faults }
+  var drawn_events = copy @drawn_events.first_items(8)
+  for bit in [4, 5, 4, 5] { drawn_events.push((when, :flip(pick, [bit]))) }
+  Case { ..self, drawn_events }
 }
 
 // Generated values lean toward the small and the quiet. These are spread evenly, and every other
@@ -154,7 +154,10 @@ pub fn spread(count: Size) -> List<Case> {
       ),
       source_line: if rng.below(8) == 0 { none } else { (rng.below(10), rng.below(64)) },
       lifetime_line: if rng.below(2) == 0 { none } else { 4 + rng.below(1 + rng.below(237)) },
-      faults: List.filled_by(rng.below(13), _ => (draw_when(edit rng), draw_fault(edit rng))),
+      drawn_events: List.filled_by(
+        rng.below(13),
+        _ => (draw_when(edit rng), draw_fault_or_send(edit rng)),
+      ),
       spare_ticks: if rng.below(4) == 0 { none } else { rng.below(1 + rng.below(101)) },
     }
 
@@ -171,7 +174,7 @@ pub fn rings(count: Size) -> List<Case> {
     extra_links: List.filled_by(rng.below(2), _ => (1 + rng.below(10), 1 + rng.below(10))),
     source_line: (rng.below(10), rng.below(64)),
     lifetime_line: none,
-    faults: List.filled_by<(When, Fault)>(
+    drawn_events: List.filled_by<(When, Action)>(
       3 + rng.below(4),
       _ => (
         When { era: :opening, offset: 1 + rng.below(4) },
@@ -188,27 +191,27 @@ pub fn bypassed_rings(count: Size) -> List<Case> {
   var rng = random.new(1980)
   rings(count).map(ring => {
     remedy: Remedy = if rng.below(2) == 0 { :cut(2 * ring.count) } else { :patch(ring.count) }
-    var faults = copy ring.faults[..]
-    faults.push((When { era: :opening, offset: 1 + rng.below(4) }, :remedy(remedy)))
-    Case { ..ring, extra_links: [(1, 9), (9, 2 + rng.below(4))], faults }
+    var drawn_events = copy ring.drawn_events[..]
+    drawn_events.push((When { era: :opening, offset: 1 + rng.below(4) }, :remedy(remedy)))
+    Case { ..ring, extra_links: [(1, 9), (9, 2 + rng.below(4))], drawn_events }
   })
 }
 
-// Writes one to three remedies in among each case's faults, and as often as not their opposites.
+// Writes one to three remedies in among each case's events, and as often as not their opposites.
 pub fn with_remedies(cases: [Case]) -> List<Case> {
   var rng = random.new(1980)
   cases.map(case => {
-    var faults = copy case.faults[..]
+    var drawn_events = copy case.drawn_events[..]
     for _ in 0..1 + rng.below(3) {
       (remedy, opposite) = draw_remedy(edit rng)
       times = [draw_when(edit rng), draw_when(edit rng)].sorted_by(when => when.tick())
-      faults.insert(rng.below(faults.size + 1), (times[0], :remedy(remedy)))
+      drawn_events.insert(rng.below(drawn_events.size + 1), (times[0], :remedy(remedy)))
       if rng.below(2) == 0 {
-        faults.insert(rng.below(faults.size + 1), (times[1], :remedy(opposite)))
+        drawn_events.insert(rng.below(drawn_events.size + 1), (times[1], :remedy(opposite)))
       }
     }
 
-    Case { ..case, faults }
+    Case { ..case, drawn_events }
   })
 }
 
@@ -227,7 +230,7 @@ fn draw_when(edit rng: random.Rng) -> When {
   When { era: Era.all[rng.below(1 + rng.below(5))], offset: 1 + rng.below(1 + rng.below(12)) }
 }
 
-fn draw_fault(edit rng: random.Rng) -> Fault {
+fn draw_fault_or_send(edit rng: random.Rng) -> Action {
   match rng.below(12) {
     0 => :reboot_all
     1..=3 => :reboot(rng.below(10))

@@ -201,7 +201,7 @@ fn measure_share(sent: [Sent], next: Size, reader: [Sent]) -> Int? {
   total - numbering.steps(last_read, reader[reader.size - 1].update.number)
 }
 
-// However many more ticks go by with no new fault, a locked network still has an update waiting.
+// However many more ticks go by with no new event, a locked network still has an update waiting.
 pub fn stays_busy(take network: Network, path: List<Size>, ticks: Size) -> Bool {
   proved require network.is_locked(path)
   claim result

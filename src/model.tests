@@ -1,6 +1,6 @@
 // Compares whole runs with a slow model that's written from README.md. It has real inboxes and
 // ages that count up, and shares no code with the simulator.
-import ./cases { Case, Fault, Pick, When }
+import ./cases { Case, Action, Pick, When }
 import ./script
 import ./trial
 
@@ -25,7 +25,7 @@ pub data Taking { router: Int, tick: Int, message: Message, way: Way }
 pub data Model {
   scheme: Text,
   case: Case,
-  events: List<(When, Fault)>,
+  events: List<(When, Action)>,
   links: List<(Int, Int)>,
   cut_links: Set<Int> = Set(),
   patched: Set<Int> = Set(),
@@ -87,8 +87,8 @@ fn Model.originate(edit self) {
   if @successor(@copies[@source]) is some(message) { @hold(@source, message, :issued) }
 }
 
-fn Model.suffer(edit self, fault: Fault) {
-  match fault {
+fn Model.apply(edit self, action: Action) {
+  match action {
     :send => {
       @news += 1
       @originate()
@@ -144,7 +144,7 @@ fn Model.reboot(edit self, name: Int) {
     if name == a or name == b { @repeat(a + b - name, name, link) }
   }
 
-  if name == @source { @suffer(:send) }
+  if name == @source { @apply(:send) }
 }
 
 fn Model.read_one(edit self, name: Int) {
@@ -173,8 +173,8 @@ fn Model.tick(edit self) {
     if edit held is some(message) { message.age += 1 }
   }
 
-  for (when, fault) in copy @events {
-    if when.tick() == @now { @suffer(fault) }
+  for (when, action) in copy @events {
+    if when.tick() == @now { @apply(action) }
   }
 
   for name in 0..@copies.size {
@@ -281,8 +281,8 @@ test "the spread has each kind of run" {
   runs = samples().flat_map(case => run_all(case))
   expect runs.any(run => run.ending() is :overloaded(_))
   expect runs.any(run => run.ending() is :drained(_) and not run.letters.is_empty())
-  expect runs.any(run => run.ending() is :busy and run.now > run.case.last_fault() + 200)
-  expect runs.any(run => run.now == run.case.last_fault())
+  expect runs.any(run => run.ending() is :busy and run.now > run.case.last_event_tick() + 200)
+  expect runs.any(run => run.now == run.case.last_event_tick())
   expect runs.any(run => run.missed_flips.size > 1)
   expect runs.any(run => run.copies.size == 1)
   expect runs.any(run => run.patched.has(run.source) and run.patched.size < run.copies.size)
@@ -341,7 +341,8 @@ test "each run in the spread that's called endless stays busy in the model" {
 
 // Of the two schemes that have a circle.
 fn late_verdicts(case: Case) -> List<trial.Verdict> {
-  trial.run_all(script.parse(case.text()), case.last_fault() + 288)[..2].map(run => run.verdict)
+  trial.run_all(script.parse(case.text()), case.last_event_tick() + 288)[..2]
+    .map(run => run.verdict)
 }
 
 test "given time, a run on a circle either drains or is proven endless" (
@@ -380,11 +381,13 @@ fn expect_true_peeks(case: Case, tick: Int) {
   for index, model in run_until(case, tick) {
     (peek, from_then_on) = (peeks[index], whole_runs[index].waiting[tick..])
     expect peek.tick == tick and peek.waiting == from_then_on[0] and model.allows(peek.verdict)
-    if peek.verdict is :endless(_) { expect tick >= case.last_fault() and not from_then_on.has(0) }
+    if peek.verdict is :endless(_) {
+      expect tick >= case.last_event_tick() and not from_then_on.has(0)
+    }
   }
 
   // The model can't tell endless from undecided, but a run that stops at that tick can.
-  if tick >= case.last_fault() {
+  if tick >= case.last_event_tick() {
     expect peeks.map(peek => peek.verdict)
       == trial.run_all(script.parse(case.text()), tick).map(run => run.verdict)
   }
@@ -415,7 +418,7 @@ test "peeks all through the spread agree with the model, and have each kind of v
         :endless(_) => 3
       }
 
-      seen.add((kind, tick < case.last_fault()))
+      seen.add((kind, tick < case.last_event_tick()))
     }
   }
 

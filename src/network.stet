@@ -1,6 +1,6 @@
 // The simulated network: routers that follow the rules, the queues between them, and the faults
 // and remedies that can befall them. Nothing in it is random.
-part faults, lock, record, remedies, proofs/lock
+part actions, lock, record, remedies, proofs/lock
 
 import graph
 import ./numbering { Bit, Number, Scheme }

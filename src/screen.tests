@@ -218,7 +218,7 @@ pub fn expect_peek(lines: [Str], runs: [Model]) {
     word = match run.ending() {
       :drained(_) => "drained"
       :overloaded(_) => "overloaded"
-      :busy if line.contains("ENDLESS") and run.now >= run.case.last_fault() => "ENDLESS"
+      :busy if line.contains("ENDLESS") and run.now >= run.case.last_event_tick() => "ENDLESS"
       :busy => "undecided"
     }
 

@@ -1,4 +1,4 @@
-// What each of a script's actions does to the routers. These terms hold for every scheme alike, and
+// What each of a script's actions does to the network. These terms hold for every scheme alike, and
 // tie the events that a network says it has faced to what really became of it.
 part of network
 
