@@ -19,6 +19,7 @@ pub type Splitter {
   is_after_cr: Bool = false,
 }
   // The most that's kept between pieces is a byte-order mark, a full line and part of a character.
+  // README.md's bound is spelled out, so that raising `max_bytes` by mistake breaks the proof.
   claim @unfinished.size <= 3 + 4000 + 3
 
 pub fn Splitter.new() -> Splitter { Splitter {} }

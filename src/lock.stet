@@ -9,7 +9,8 @@
 // Reading an update never shrinks the surplus, since a router that moves forward sends those same
 // steps on, and one that doesn't was already past them. Nor does taking an update from outside the
 // loop, for the same reason. And a surplus above zero needs an unread update. So once there is one,
-// the loop is locked: it's never quiet again, whoever reads what in whichever order.
+// the loop is locked: it's never quiet again, whoever reads what in whichever order. That's what
+// `stays_busy` claims, at the end of this file.
 //
 // None of that holds of a loop through a cut link or a patched router, so such a loop is never
 // locked.
@@ -201,7 +202,11 @@ fn measure_share(sent: [Sent], next: Size, reader: [Sent]) -> Int? {
   total - numbering.steps(last_read, reader[reader.size - 1].update.number)
 }
 
-// However many more ticks go by with no new event, a locked network still has an update waiting.
+// ENDLESS rests on this claim: however many more ticks go by with no new event, a locked network
+// still has an update waiting. The other claims only show that an endless run has a locked loop.
+//
+// So keep it, although nothing calls it. It's here to be proved, and is ordinary code only because
+// a claim can't call `tick`, which edits the network.
 pub fn stays_busy(take network: Network, path: List<Size>, ticks: Size) -> Bool {
   proved require network.is_locked(path)
   claim result

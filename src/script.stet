@@ -21,6 +21,8 @@ pub type Script {
   claim every later in 0..@events.size {
     every earlier in 0..later { @events[earlier].tick <= @events[later].tick }
   }
+
+  // README.md's limits are spelled out, so that raising a constant by mistake breaks the proof.
   claim @events.size <= 1000 and every event in @events { event.tick <= 9800 }
 
 pub table Mistake  | advice: Str {

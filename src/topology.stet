@@ -22,6 +22,7 @@ pub type Topology {
   router_ids: Map<Text, RouterId> = Map(),
   link_ids: Map<(RouterId, RouterId), LinkId> = Map(),  // with the lower id first
 }
+  // README.md's limits are spelled out, so that raising a constant by mistake breaks the proof.
   claim @names.size <= 1000 and @links.size <= 5000
 
 pub type TooMany = routers | links

@@ -55,6 +55,7 @@ pub spec fn Trial.is_accurate(self, script: Script) -> Bool {
 }
 
 // A run is called endless only if it ended with a locked loop, and the circle shown is a real one.
+// `stays_busy` in src/lock.stet shows that such a run never drains.
 pub spec fn Trial.is_honest(self) -> Bool {
   if @verdict is :endless(found) { found.is_true_of(@network) } else { true }
 }
@@ -89,6 +90,8 @@ pub fn run_all(script: Script, limit: Limit, peek_at: RunTick? = none) -> List<T
     == ((any event in script.events { event.tick > limit })
       or (peek_at is some(tick) and tick > limit))
   claim if succeeds { is_fair_comparison(result, script, limit) }
+
+  // README.md's limit is spelled out, so that raising `max_ticks` by mistake breaks the proof.
   claim if succeeds {
     every trial in result { trial.network.now <= 10_000 }
   }
