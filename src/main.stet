@@ -3,7 +3,7 @@ import cli
 import io
 import system
 import ./exhibits
-import ./lines { Splitter }
+import ./lines { Line, Splitter }
 import ./numbering { Scheme }
 import ./numerals
 import ./report
@@ -65,23 +65,31 @@ fn answer(command: Command) -> Text {
 fn play(name: Str, options: Options) -> Text {
   var draft = Draft()
   typed = lines.of_file(exhibit(name)) + lines.of_arguments(options.also, drops_marks: false)
-  shown = listing(draft.add_lines(typed))
-  "{shown}\n{results(draft.finish(), options)}"
+  draft.add_lines(typed)
+  "{listing(typed)}\n{results(draft.finish(), options)}"
 }
 
 // Reads a piece at a time, so that a script that's too long is refused without holding all of it.
 fn run(file: cli.FileOrDash, options: Options) -> Text {
   var draft = Draft(), splitter = Splitter()
-  for piece in io.reader_or_stdin(file.path()) { _ = draft.add_lines(splitter.add(piece)) }
-  _ = draft.add_lines(splitter.finish() + lines.of_arguments(options.also, drops_marks: true))
+  for piece in io.reader_or_stdin(file.path()) { draft.add_lines(splitter.add(piece)) }
+
+  draft.add_lines(splitter.finish() + lines.of_arguments(options.also, drops_marks: true))
   results(draft.finish(), options)
 }
 
 fn exhibit(name: Str) -> Text { exhibits.find(name) else fail NoExhibit { name } }
 
 // Escapes each line as an error message would, so that a comment can't control the terminal.
-fn listing(accepted: [Str]) -> Text {
-  accepted.map(line => "{system.unquoted_line(line)}\n").join("")
+fn listing(accepted: [Line]) -> Text {
+  proved require not accepted.has(:too_long)  // So none is left out.
+
+  var shown = ""
+  for line in accepted {
+    if line is :whole(text) { shown.add("{system.unquoted_line(text)}\n") }
+  }
+
+  shown
 }
 
 fn results(parsed: Script, options: Options) -> Text {

@@ -58,8 +58,7 @@ pub type Draft { script: Script, written: List<Event> = [], line_count: Int = 0 
 
 pub fn Draft.new() -> Draft { Draft { script: Script { topology: Topology() } } }
 
-// Returns the text of each line, if they're all accepted.
-pub fn Draft.add_lines(edit self, added: [Line]) -> List<Str> fails ScriptError {
+pub fn Draft.add_lines(edit self, added: [Line]) fails ScriptError {
   // No line or event is dropped to make the script fit.
   claim if added.has(:too_long) { fails }
   claim if succeeds {
@@ -67,7 +66,6 @@ pub fn Draft.add_lines(edit self, added: [Line]) -> List<Str> fails ScriptError 
       == old @written.size + added.count(line => line is :whole(text) and is_event(words_of(text)))
   }
 
-  var accepted = List<Str>()
   for line in added {
     @line_count += 1
     :whole(text) = line else fail ScriptError.long_line(@line_count)
@@ -78,11 +76,7 @@ pub fn Draft.add_lines(edit self, added: [Line]) -> List<Str> fails ScriptError 
         TooMany(:links) => :too_many_links
       })
     }
-
-    accepted.push(text)
   }
-
-  accepted
 }
 
 pub fn Draft.finish(take self) -> Script fails ScriptError {

@@ -1,6 +1,6 @@
 pub fn parse(text: Str) -> Script fails ScriptError {
   var draft = Draft()
-  _ = draft.add_lines(lines.of_file(text))
+  draft.add_lines(lines.of_file(text))
   draft.finish()
 }
 
