@@ -69,7 +69,8 @@
 - Byte-order marks at a script's start are dropped. A line's length counts the bytes that were
   typed, UTF-8 or not, apart from the first of those marks.
 - A router's name has only A to Z in either case, digits, `-` and `_`, and isn't `all`.
-- `cut A A` is refused like any other pair of known routers that no line joins. There's no `cut all`.
+- `cut A A` is refused like any other pair of known routers that no line joins. There's no
+  `cut all`.
 - A number with no commas may begin with `+` or with zeros. One with commas begins with 1 to 9, so
   `+1,000` and `01,000` are refused.
 - A `--ticks` or `--peek` that's followed by nothing, or by what looks like an option, is told that it
